@@ -1,0 +1,121 @@
+// Reads the teacher's list of skills. Each line is a skill, and then its prerequisites, if any:
+//
+//     Add with carrying: Add within 20, Place value
+import unicode
+import ./skills { Skill, SkillSet, max_skills }
+
+// Skills are numbered so that each one comes after its prerequisites.
+pub type Curriculum { pub readonly names: List<Text>, pub readonly prerequisites: List<SkillSet> }
+  where names.size == prerequisites.size <= max_skills
+
+pub type Mistake =
+  | no_skills
+  | too_many_skills(line: Int)
+  | missing_name(line: Int)
+  | comma_in_name(line: Int)
+  | control_character(line: Int)
+  | listed_twice(line: Int, name: Text)
+  | not_listed(line: Int, name: Text)
+  | circle(names: List<Text>)
+
+pub fn Mistake.message(self) -> Text {
+  match self {
+    :no_skills => "it lists no skills"
+    :too_many_skills(line) => "line {line}: there can be at most {max_skills} skills"
+    :missing_name(line) => "line {line}: a skill's name is missing"
+    :comma_in_name(line) => "line {line}: a skill's name can't have a comma. Is a colon missing?"
+    :control_character(line) => "line {line}: a skill's name has a control character"
+    :listed_twice(line, name) => "line {line}: \"{name}\" is listed twice"
+    :not_listed(line, name) => "line {line}: the prerequisite \"{name}\" has no line of its own"
+    :circle(names) => "the prerequisites go in a circle: {names.join(" needs ")}"
+  }
+}
+
+// One line of the file. Its `needs` are still names.
+type Entry { line: Int, name: Text, needs: List<Text> }
+
+pub fn Curriculum.parse(text: Str) -> Curriculum {
+  entries = read_entries(text)
+  needs = entries.map(entry => entry.needs.map(name => position_of(entries, name, entry.line)))
+  order = teaching_order(entries, needs)
+
+  var prerequisites = List<SkillSet>()
+  for position in order {
+    var set: SkillSet = 0
+    for skill, other in order {
+      if needs[position].has(other) { set |= skills.only(skill) }
+    }
+
+    prerequisites.push(set)
+  }
+
+  Curriculum { names: order.map(position => entries[position].name), prerequisites }
+}
+
+pub fn Curriculum.names_of(self, set: SkillSet) -> Text {
+  skills.members(set).map(skill => @names[skill]).join(", ")
+}
+
+fn read_entries(text: Str) -> List<Entry> {
+  var entries = List<Entry>()
+
+  // Some editors begin a file with a byte-order mark.
+  for index, raw in text.trim_prefix("\u{feff}").lines() {
+    line = index + 1
+    content = unicode.trim(raw)
+    if content.is_empty() or content.starts_with("#") { continue }
+    if entries.size == max_skills { fail Mistake.too_many_skills(line) }
+
+    (before, after) = content.cut(':')
+    name = read_name(before, line)
+    if name.has(',') { fail Mistake.comma_in_name(line) }
+    if find_entry(entries, name) is not none { fail Mistake.listed_twice(line, name) }
+
+    listed = after else ""
+    needs = if listed.is_empty() { [] } else { listed.split(',').map(it => read_name(it, line)) }
+    entries.push(Entry { line, name, needs })
+  }
+
+  if entries.is_empty() { fail Mistake.no_skills }
+  entries
+}
+
+fn read_name(written: Str, line: Int) -> Text {
+  name = unicode.words(written).join(" ")
+  if name.is_empty() { fail Mistake.missing_name(line) }
+  if name.chars.any(c => c.is_unsafe_to_print()) { fail Mistake.control_character(line) }
+  name
+}
+
+fn find_entry(entries: [Entry], name: Str) -> Int? {
+  key = unicode.name_key(name)
+  entries.find_where(entry => unicode.name_key(entry.name) == key)
+}
+
+fn position_of(entries: [Entry], name: Str, line: Int) -> Int {
+  find_entry(entries, name) else fail Mistake.not_listed(line, name)
+}
+
+// Returns the entries' positions, with each one after those that it needs. A file that's already in
+// such an order keeps it.
+fn teaching_order(entries: [Entry], needs: [List<Int>]) -> List<Int> {
+  var order = List<Int>(), waiting = List.filled_by(entries.size, position => position)
+  while not waiting.is_empty() {
+    next = waiting.find_where(position => needs[position].all(need => order.has(need)))
+      else fail Mistake.circle(find_circle(waiting, needs).map(position => entries[position].name))
+
+    order.push(waiting.remove(next))
+  }
+
+  order
+}
+
+// Each of these entries needs another of them, so following the needs has to come back to one.
+fn find_circle(stuck: [Int], needs: [List<Int>]) -> List<Int> {
+  var path = List<Int>(), position = stuck[0]
+  loop {
+    if path.find(position) is some(start) { return path[start..] + [position] }
+    path.push(position)
+    position = needs[position].first_where(need => stuck.has(need)) else panic("it isn't stuck")
+  }
+}

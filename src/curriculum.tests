@@ -1,0 +1,76 @@
+fn mistake_in(text: Str) -> Text {
+  _ = Curriculum.parse(text) catch mistake { return mistake.message() }
+  "none"
+}
+
+test "a file in teaching order keeps its order" {
+  curriculum = Curriculum.parse("# First grade\nCount\n\nShapes:\nAdd: Count\nArea: Add, Shapes\n")
+  expect curriculum.names == ["Count", "Shapes", "Add", "Area"]
+  expect curriculum.prerequisites == [0, 0, 0b001, 0b110]
+  expect curriculum.names_of(0b1010) == "Shapes, Area"
+}
+
+test "a skill moves down to follow its prerequisites" {
+  curriculum = Curriculum.parse("Multiply: Add\nAdd: Count\nCount\nShapes")
+  expect curriculum.names == ["Count", "Add", "Multiply", "Shapes"]
+  expect curriculum.prerequisites == [0, 0b01, 0b10, 0]
+}
+
+test "case, spacing, line endings and the way an accent was typed don't matter" {
+  curriculum = Curriculum.parse("\u{feff}Adición  corta \r\nResta :\tADICIO\u{301}N corta\r\n")
+  expect curriculum.names == ["Adición corta", "Resta"]
+  expect curriculum.prerequisites == [0, 1]
+}
+
+test "each mistake is explained" {
+  expect mistake_in("# nothing\n") == "it lists no skills"
+  expect mistake_in("a\n: a") == "line 2: a skill's name is missing"
+  expect mistake_in("a\nb: a,") == "line 2: a skill's name is missing"
+  expect mistake_in("b a, c") == "line 1: a skill's name can't have a comma. Is a colon missing?"
+  expect mistake_in("a\u{1b}[2J") == "line 1: a skill's name has a control character"
+  expect mistake_in("a\n\nA") == "line 3: \"A\" is listed twice"
+  expect mistake_in("a: b") == "line 1: the prerequisite \"b\" has no line of its own"
+  expect mistake_in("a: a") == "the prerequisites go in a circle: a needs a"
+  expect mistake_in("a: b\nb: d, c\nc: b\nd")
+    == "the prerequisites go in a circle: b needs c needs b"
+}
+
+test "forty skills fit, and forty-one don't" {
+  forty = List.filled_by(40, n => "skill {n}\n").join("")
+  expect Curriculum.parse(forty).names.size == 40
+  expect mistake_in(forty + "one more") == "line 41: there can be at most 40 skills"
+}
+
+type Small = Int where 0 <= it < 6
+
+test "every prerequisite is kept, and comes first, or else there's a circle" (
+  links: List<(Small, Small)>,
+) {
+  var text = ""
+  for skill in 0..6 {
+    needs = links.filter(link => link.0 == skill).map(link => "{link.1}")
+    text.add("{skill}: {needs.join(",")}\n")
+  }
+
+  curriculum = Curriculum.parse(text) catch mistake {
+    :circle(names) = mistake else panic("{mistake.message()}")
+    expect names.size >= 2 and names.first() == names.last()
+    for i in 1..names.size {
+      expect links.any(link => "{link.0}" == names[i - 1] and "{link.1}" == names[i])
+    }
+
+    return
+  }
+
+  names = curriculum.names
+  expect names.sorted() == ["0", "1", "2", "3", "4", "5"]
+  for skill, name in names {
+    for other, other_name in names {
+      is_linked = links.any(link => "{link.0}" == name and "{link.1}" == other_name)
+      expect skills.has(curriculum.prerequisites[skill], other) == is_linked
+      if is_linked { expect other < skill }
+    }
+  }
+}
+
+test "no text makes the reader panic" (text: Text) { _ = mistake_in(text) }

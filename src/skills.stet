@@ -1,0 +1,33 @@
+// A set of skills as one machine word, in which skill n is bit n.
+
+pub const max_skills = 40
+
+// A skill's position in the curriculum, counting from 0.
+pub type Skill = Int where 0 <= it < max_skills
+pub type SkillCount = Int where 0 <= it <= max_skills
+pub type SkillSet = u64
+
+pub inline fn has(set: SkillSet, skill: Skill) -> Bool { (set >> skill) & 1 == 1 }
+
+pub inline fn only(skill: Skill) -> SkillSet {
+  claim every other in 0..max_skills { has(result, other) == (other == skill) }
+
+  u64(1) << skill
+}
+
+pub inline fn includes(set: SkillSet, part: SkillSet) -> Bool { (set & part) == part }
+
+// Lists the skills in a set, lowest first.
+pub fn members(set: SkillSet) -> List<Skill> {
+  claim every skill in 0..max_skills { result.has(skill) == has(set, skill) }
+
+  var found = List<Skill>()
+  for skill in 0..max_skills {
+    if has(set, skill) { found.push(skill) }
+  }
+
+  found
+}
+
+expect members(only(0) | only(39)) == [0, 39]
+expect includes(0b111, 0b101) and not includes(0b110, 0b101)
