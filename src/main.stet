@@ -1,12 +1,18 @@
-// knows SKILLS
+// knows SKILLS [--limit N]
 import cli
 import io
 import system
+import ./consistent
 import ./curriculum { Curriculum }
+
+type Limit = Int where it >= 1
 
 // Finds what each pupil is ready to learn. SKILLS is a text file with a line for each skill, such
 // as "Add with carrying: Add within 20, Place value".
-data Options { skills: cli.File }
+data Options {
+  skills: cli.File,
+  limit: Limit = 10_000_000,  // the most skill sets to hold, at 8 bytes each
+}
 
 Options is cli.Cli { skills as "SKILLS" }
 
@@ -22,6 +28,12 @@ fn main() -> u8 {
     return report_error(1, "{file.text()}: {mistake.message()}")
   }
 
-  Console.print("{curriculum.names.size.with_noun("skill", "skills")}.")
+  sets = consistent.all_sets(curriculum.prerequisites, options.limit) catch _ {
+    problem = "there are more possible skill sets than the limit of {options.limit.with_commas()}"
+    return report_error(1, "{file.text()}: {problem}. Add prerequisites, or raise --limit.")
+  }
+
+  skill_count = curriculum.names.size.with_noun("skill", "skills")
+  Console.print("{skill_count}, and {sets.size.with_commas()} possible sets of them.")
   0
 }
