@@ -17,6 +17,21 @@ pub inline fn only(skill: Skill) -> SkillSet {
 
 pub inline fn includes(set: SkillSet, part: SkillSet) -> Bool { (set & part) == part }
 
+pub fn set_where(is_member: fn(Skill) -> Bool) -> SkillSet {
+  claim every skill in 0..max_skills { has(result, skill) == is_member(skill) }
+
+  var set: SkillSet = 0
+  for skill in 0..max_skills {
+    invariant every other in 0..max_skills {
+      has(set, other) == (other < skill and is_member(other))
+    }
+
+    if is_member(skill) { set |= only(skill) }
+  }
+
+  set
+}
+
 // Lists the skills in a set, lowest first.
 pub fn members(set: SkillSet) -> List<Skill> {
   claim every skill in 0..max_skills { result.has(skill) == has(set, skill) }
@@ -31,3 +46,4 @@ pub fn members(set: SkillSet) -> List<Skill> {
 
 expect members(only(0) | only(39)) == [0, 39]
 expect includes(0b111, 0b101) and not includes(0b110, 0b101)
+expect set_where(skill => skill % 39 == 0) == only(0) | only(39)

@@ -1,0 +1,47 @@
+// What the verdicts so far say about one child. It has only what's true of every set that remains,
+// so it's safe to act on even if the quiz was cut short.
+import ./possibilities { Possibilities }
+import ./skills { SkillSet, has, includes, max_skills }
+
+// The `unsettled` skills are those that the child may or may not know.
+pub data Placement { known: SkillSet, unsettled: SkillSet, ready: SkillSet }
+
+pub fn Placement.of(possibilities: Possibilities, prerequisites: [SkillSet]) -> Placement {
+  require prerequisites.size <= max_skills
+
+  spec sets = possibilities.remaining()
+  claim every skill in 0..max_skills {
+    has(result.known, skill) == every set in sets { has(set, skill) }
+  }
+
+  claim every skill in 0..max_skills {
+    has(result.unsettled, skill) == possibilities.is_open(skill)
+  }
+
+  claim every skill in 0..max_skills {
+    has(result.ready, skill)
+      == (skill < prerequisites.size
+        and includes(result.known, prerequisites[skill])
+        and every set in sets { not has(set, skill) })
+  }
+
+  // Whichever of the remaining sets is the child's, the child isn't set a lesson that's too hard.
+  claim every skill, needs in prerequisites {
+    every need in 0..max_skills {
+      if has(result.ready, skill) and has(needs, need) {
+        every set in sets { has(set, need) }
+      }
+    }
+  }
+
+  tally = possibilities.tally()
+  known = skills.set_where(skill => tally.having[skill] == tally.total)
+  unsettled = skills.set_where(skill => tally.is_open(skill))
+  ready = skills.set_where(
+    skill => skill < prerequisites.size
+      and tally.having[skill] == 0
+      and includes(known, prerequisites[skill])
+  )
+
+  Placement { known, unsettled, ready }
+}
