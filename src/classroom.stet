@@ -1,0 +1,65 @@
+// The whole class. One pupil at a time is called up, and has the use of the one list of sets.
+import unicode
+import ./curriculum { Curriculum }
+import ./placement { Placement }
+import ./possibilities { Possibilities, Verdict }
+import ./skills { SkillSet }
+
+pub data Pupil { name: Text, verdicts: List<Verdict>, placement: Placement }
+
+// `possibilities` are those of the pupil at the position `current`.
+pub type Classroom {
+  pub readonly curriculum: Curriculum,
+  pub readonly possibilities: Possibilities,
+  pub readonly pupils: List<Pupil> = [],
+  pub readonly current: Int? = none,
+}
+
+pub fn Classroom.new(take curriculum: Curriculum, take sets: List<SkillSet>) -> Classroom {
+  Classroom { curriculum, possibilities: Possibilities.new(sets) }
+}
+
+pub fn Classroom.current_pupil(self) -> read Pupil? { @pupils[try @current] }
+
+// A new name joins the class, and one that's already there carries on from its verdicts.
+pub fn Classroom.call_up(edit self, name: Str) {
+  while @possibilities.take_back() is not none {}
+
+  key = unicode.name_key(name)
+  if @pupils.find_where(pupil => unicode.name_key(pupil.name) == key) is some(position) {
+    for verdict in @pupils[position].verdicts { @possibilities.record(verdict) }
+    @current = position
+  } else {
+    @current = @pupils.size
+    @pupils.push(Pupil { name, verdicts: [], placement: @placement() })
+  }
+}
+
+pub fn Classroom.record(edit self, verdict: Verdict) {
+  @possibilities.record(verdict)
+  @update_current_pupil()
+}
+
+// Returns none if the current pupil has no verdicts.
+pub fn Classroom.take_back(edit self) -> Verdict? {
+  verdict = try @possibilities.take_back()
+  @update_current_pupil()
+  verdict
+}
+
+// This is for a name that was mistyped, so the pupil mustn't have any verdicts to lose.
+pub fn Classroom.remove_current_pupil(edit self) {
+  require @possibilities.verdicts.is_empty()
+
+  _ = @pupils.remove(@current.take() else panic("nobody is called up"))
+}
+
+fn Classroom.update_current_pupil(edit self) {
+  position = @current else panic("nobody is called up")
+  @pupils[position].verdicts = @possibilities.verdicts
+  @pupils[position].placement = @placement()
+}
+
+fn Classroom.placement(self) -> Placement {
+  Placement.of(@possibilities, @curriculum.prerequisites)
+}
