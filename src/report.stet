@@ -1,0 +1,50 @@
+// Puts the results into words.
+import ./classroom { Pupil }
+import ./curriculum { Curriculum }
+import ./groups
+import ./skills { SkillSet }
+
+pub fn of_pupil(curriculum: Curriculum, pupil: Pupil) -> Text {
+  placement = pupil.placement
+  at_least = if placement.unsettled == 0 { "" } else { "at least " }
+  of_all = "{placement.known.count_ones()} of {curriculum.names.size.with_noun("skill", "skills")}"
+
+  "{pupil.name} knows {at_least}{of_all}.\n"
+    + labeled("  Knows up to", curriculum.names_of(furthest(curriculum, placement.known)))
+    + labeled("  Ready to learn", curriculum.names_of(placement.ready))
+    + labeled("  Not settled", curriculum.names_of(placement.unsettled))
+}
+
+pub fn of_class(curriculum: Curriculum, pupils: [Pupil]) -> Text {
+  if pupils.is_empty() { return "Nobody was tested.\n" }
+
+  var text = "WHAT EACH PUPIL KNOWS\n"
+  for pupil in pupils { text.add(of_pupil(curriculum, pupil)) }
+
+  text.add("\nGROUPS THAT CAN LEARN TOGETHER\n")
+  for group in groups.form(pupils.map(pupil => pupil.placement.ready)) {
+    names = group.pupils.map(position => pupils[position].name).join(", ")
+    text.add(labeled(curriculum.names[group.skill], names))
+  }
+
+  left_out = pupils.filter(pupil => pupil.placement.ready == 0)
+  finished = left_out.filter(pupil => pupil.placement.unsettled == 0)
+  unfinished = left_out.filter(pupil => pupil.placement.unsettled != 0)
+  text
+    + labeled("No group, since every skill is known", names_of(finished))
+    + labeled("No group until more is asked", names_of(unfinished))
+}
+
+// The known skills that no other known skill builds on. They imply the rest.
+fn furthest(curriculum: Curriculum, known: SkillSet) -> SkillSet {
+  var left = known
+  for skill in skills.members(known) { left &= ~curriculum.prerequisites[skill] }
+  left
+}
+
+fn names_of(pupils: [Pupil]) -> Text { pupils.map(pupil => pupil.name).join(", ") }
+
+// There's no line if there's nothing to list.
+fn labeled(label: Str, list: Str) -> Text {
+  if list.is_empty() { "" } else { "{label}: {list}\n" }
+}
