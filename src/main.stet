@@ -2,8 +2,11 @@
 import cli
 import io
 import system
+import ./classroom { Classroom }
+import ./command { Command }
 import ./consistent
 import ./curriculum { Curriculum }
+import ./quiz { Quiz }
 
 type Limit = Int where it >= 1
 
@@ -20,6 +23,18 @@ fn report_error(exit_code: u8, message: Str) -> u8 {
   io.report(exit_code, "knows: {system.unquoted_line(message)}")
 }
 
+fn print(text: Str) { Console.print(text.trim_suffix("\n")) }
+
+// Goes on until the teacher quits, or the input ends.
+fn converse(edit quiz: Quiz) {
+  var input = io.stdin(), reply = quiz.greeting()
+  while not quiz.is_over {
+    print(reply + quiz.prompt())
+    line = input.read_line() else return
+    reply = quiz.handle(Command.parse(line))
+  }
+}
+
 fn main() -> u8 {
   options = cli.read<Options>("knows") catch e { return cli.report(e) }
   file = options.skills
@@ -33,7 +48,11 @@ fn main() -> u8 {
     return report_error(1, "{file.text()}: {problem}. Add prerequisites, or raise --limit.")
   }
 
-  skill_count = curriculum.names.size.with_noun("skill", "skills")
-  Console.print("{skill_count}, and {sets.size.with_commas()} possible sets of them.")
-  0
+  var quiz = Quiz.new(Classroom.new(curriculum, sets))
+  var exit_code: u8 = 0
+
+  // If the input breaks off, the verdicts so far are still worth a report.
+  converse(edit quiz) catch e { exit_code = report_error(2, "{e}") }
+  print(quiz.report())
+  exit_code
 }

@@ -1,5 +1,5 @@
 // These tests run the real main on a simulated machine.
-import server/scenarios { CommandResult, run_command }
+import server/scenarios { CommandResult, becomes_true, run_command, start_command }
 
 const files = [
   ("sums", "Count\nAdd: Count\nSubtract: Count\nMultiply: Add\nDivide: Multiply, Subtract\n"),
@@ -15,10 +15,59 @@ fn with_tool(scene: fn()) {
   )
 }
 
-test "it counts the skills and their sets" with scenarios {
+test "a whole quiz, which ends with q or with the input" with scenarios {
+  input = "Ana\ny\nn\nu\ny\nn\nLuis\nn\ny\nn\n" + each("", "q\nRosa\n")
+  expected = """
+    5 skills, and 8 possible sets of them. Type ? for help.
+
+    Name of the next pupil? (q to finish)
+    Does Ana know "Subtract"? (y/n; 4 of 8 possibilities have it)
+    Does Ana know "Multiply"? (y/n; 2 of 4 possibilities have it)
+    Does Ana know "Add"? (y/n; 1 of 2 possibilities have it)
+    Taken back: Ana doesn't know "Multiply".
+    Does Ana know "Multiply"? (y/n; 2 of 4 possibilities have it)
+    Does Ana know "Divide"? (y/n; 1 of 2 possibilities have it)
+    Ana knows 4 of 5 skills.
+      Knows up to: Subtract, Multiply
+      Ready to learn: Divide
+
+    Name of the next pupil? (q to finish)
+    Does Luis know "Subtract"? (y/n; 4 of 8 possibilities have it)
+    Does Luis know "Add"? (y/n; 2 of 4 possibilities have it)
+    Does Luis know "Multiply"? (y/n; 1 of 2 possibilities have it)
+    Luis knows 2 of 5 skills.
+      Knows up to: Add
+      Ready to learn: Subtract, Multiply
+
+    Name of the next pupil? (q to finish)
+
+    WHAT EACH PUPIL KNOWS
+    Ana knows 4 of 5 skills.
+      Knows up to: Subtract, Multiply
+      Ready to learn: Divide
+    Luis knows 2 of 5 skills.
+      Knows up to: Add
+      Ready to learn: Subtract, Multiply
+
+    GROUPS THAT CAN LEARN TOGETHER
+    Subtract: Luis
+    Divide: Ana
+
+    """
+
   with_tool(() => {
-    expect run_command("sums")
-      == CommandResult { stdout: "5 skills, and 8 possible sets of them.\n" }
+    expect run_command("sums", input: input) == CommandResult { stdout: expected }
+  })
+}
+
+test "each question is shown before its answer is awaited" with scenarios {
+  with_tool(() => {
+    process = start_command("sums")
+    process.type_text("Ana\n")
+    expect becomes_true(1s, () => process.stdout().contains("Does Ana know"))
+    process.close_input()
+    expect process.wait_for_exit(1s) == 0
+    expect process.stdout().ends_with("No group until more is asked: Ana\n")
   })
 }
 

@@ -1,0 +1,91 @@
+// The conversation with the teacher. It takes her commands and returns text, and uses no ports.
+import ./classroom { Classroom }
+import ./command { Command }
+import ./possibilities { Verdict }
+import ./report
+import ./skills { Skill }
+
+pub type Quiz { classroom: Classroom, pub readonly is_over: Bool = false }
+
+pub fn Quiz.new(take classroom: Classroom) -> Quiz { Quiz { classroom } }
+
+pub fn Quiz.greeting(self) -> Text {
+  skill_count = @classroom.curriculum.names.size.with_noun("skill", "skills")
+  set_count = @classroom.possibilities.tally().total.with_commas()
+  "{skill_count}, and {set_count} possible sets of them. Type ? for help.\n"
+}
+
+pub fn Quiz.prompt(self) -> Text {
+  skill = @question() else return "\nName of the next pupil? (q to finish)\n"
+  tally = @classroom.possibilities.tally()
+  split = "{tally.having[skill].with_commas()} of {tally.total.with_commas()} possibilities have it"
+  "Does {@pupil_name()} know \"{@skill_name(skill)}\"? (y/n; {split})\n"
+}
+
+// Returns the reply, which comes before the next prompt.
+pub fn Quiz.handle(edit self, typed: Command) -> Text {
+  match typed {
+    :verdict(is_known) => @answer(is_known)
+    :undo => @undo()
+    :name(name) => @call_up(name)
+    :help => command.help
+    :blank => ""
+    :unreadable => "That line has a character that can't be read. Please type it again.\n"
+    :quit => {
+      @is_over = true
+      ""
+    }
+  }
+}
+
+pub fn Quiz.report(self) -> Text {
+  "\n" + report.of_class(@classroom.curriculum, @classroom.pupils)
+}
+
+// It's none between pupils.
+fn Quiz.question(self) -> Skill? {
+  if @classroom.current is none { none } else { @classroom.possibilities.question() }
+}
+
+fn Quiz.call_up(edit self, name: Str) -> Text {
+  if @question() is not none { return "Please answer y or n, or type ? for help.\n" }
+
+  class_size = @classroom.pupils.size
+  @classroom.call_up(name)
+  if @classroom.pupils.size > class_size { return "" }
+  "Going back to {@pupil_name()}. Another child of that name needs a fuller one.\n"
+    + @result_if_any()
+}
+
+fn Quiz.answer(edit self, is_known: Bool) -> Text {
+  skill = @question() else return "No question is waiting. Type a name, or u to undo a verdict.\n"
+  @classroom.record(Verdict { skill, is_known })
+  @result_if_any()
+}
+
+// A pupil stays called up after the last question, so that its verdict can be taken back too.
+fn Quiz.undo(edit self) -> Text {
+  if @classroom.current is none { return "There's nothing to take back.\n" }
+
+  name = @pupil_name()
+  verdict = @classroom.take_back() else {
+    @classroom.remove_current_pupil()
+    return "{name} had no verdicts, so the name is taken back.\n"
+  }
+
+  verb = if verdict.is_known { "knows" } else { "doesn't know" }
+  "Taken back: {name} {verb} \"{@skill_name(verdict.skill)}\".\n"
+}
+
+// Describes the current pupil, once there's no more to ask.
+fn Quiz.result_if_any(self) -> Text {
+  if @question() is none { report.of_pupil(@classroom.curriculum, @pupil()) } else { "" }
+}
+
+fn Quiz.pupil(self) -> read classroom.Pupil {
+  @classroom.current_pupil() else panic("nobody is called up")
+}
+
+fn Quiz.pupil_name(self) -> Text { @pupil().name }
+
+fn Quiz.skill_name(self, skill: Skill) -> Str { @classroom.curriculum.names[skill] }

@@ -1,0 +1,64 @@
+import ./consistent
+import ./curriculum { Curriculum }
+
+fn new_quiz() -> Quiz {
+  curriculum = Curriculum.parse(
+    "Count\nAdd: Count\nSubtract: Count\nMultiply: Add\nDivide: Multiply, Subtract"
+  )
+  Quiz.new(Classroom.new(curriculum, consistent.all_sets(curriculum.prerequisites, 100)))
+}
+
+// Types each of the lines, which are separated by commas, and returns the last reply.
+fn Quiz.enter(edit self, lines: Str) -> Text {
+  var reply = ""
+  for line in lines.split(',') { reply = @handle(Command.parse(line)) }
+  reply
+}
+
+const asks_for_a_name = "\nName of the next pupil? (q to finish)\n"
+
+test "the last verdict can be taken back, after the result is shown" {
+  var quiz = new_quiz()
+  _ = quiz.enter("Ana,n,n")
+  last_question = quiz.prompt()
+  expect quiz.enter("n") == "Ana knows 0 of 5 skills.\n  Ready to learn: Count\n"
+  expect quiz.prompt() == asks_for_a_name
+  expect quiz.enter("u") == "Taken back: Ana doesn't know \"Count\".\n"
+  expect quiz.prompt() == last_question
+}
+
+test "an earlier pupil's verdict can be mended" {
+  var quiz = new_quiz()
+  expect quiz.enter("Ana,n,n,n,Luis,n,n,n,ana")
+    == "Going back to Ana. Another child of that name needs a fuller one.\n"
+      + "Ana knows 0 of 5 skills.\n  Ready to learn: Count\n"
+  _ = quiz.enter("u,y")
+  expect quiz.report().ends_with("TOGETHER\nCount: Luis\nAdd: Ana\n")
+}
+
+test "undoing past the first verdict takes back the name, and stops there" {
+  var quiz = new_quiz()
+  _ = quiz.enter("Luis,n,n,n")
+  before = quiz.report()
+  expect quiz.enter("Anna,y,u,u") == "Anna had no verdicts, so the name is taken back.\n"
+  expect quiz.enter("u") == "There's nothing to take back.\n"
+  expect quiz.prompt() == asks_for_a_name and quiz.report() == before
+}
+
+test "a line that doesn't fit changes nothing" {
+  var quiz = new_quiz()
+  expect quiz.enter("y") == "No question is waiting. Type a name, or u to undo a verdict.\n"
+  expect quiz.report() == "\nNobody was tested.\n"
+
+  _ = quiz.enter("Ana")
+  before = (quiz.prompt(), quiz.report())
+  expect quiz.enter("yy") == "Please answer y or n, or type ? for help.\n"
+  expect quiz.enter("") == "" and quiz.enter("?") == command.help
+  expect quiz.enter("\u{7}").starts_with("That line has a character")
+  expect (quiz.prompt(), quiz.report()) == before
+}
+
+test "no run of commands makes it panic" (commands: List<Command>) {
+  var quiz = new_quiz()
+  for typed in commands { _ = quiz.handle(typed) + quiz.prompt() + quiz.report() }
+}
