@@ -2,13 +2,22 @@
 import unicode
 
 // A word that's a command is never a name, so one "y" too many doesn't add a pupil.
-pub type Command = verdict(is_known: Bool) | undo | quit | help | name(Text) | blank | unreadable
+pub type Command =
+  | verdict(is_known: Bool)
+  | undo
+  | pause
+  | quit
+  | help
+  | name(Text)
+  | blank
+  | unreadable
 
 pub const help = """
   Type one of these, and then Enter.
     y   the pupil knows the skill
     n   the pupil doesn't know it yet
     u   undo this pupil's latest verdict
+    p   pause this pupil, and go on to another
     q   finish, and show the groups
   When you're asked for a name, you can give an earlier pupil's to go back to them.
 
@@ -24,6 +33,7 @@ pub fn Command.parse(line: [u8]) -> Command {
     "y" | "yes" => :verdict(true)
     "n" | "no" => :verdict(false)
     "u" | "undo" => :undo
+    "p" | "pause" => :pause
     "q" | "quit" => :quit
     "?" | "help" => :help
     else => :name(typed)

@@ -5,7 +5,7 @@ import ./possibilities { Verdict }
 import ./report
 import ./skills { Skill }
 
-pub type Quiz { classroom: Classroom, pub readonly is_over: Bool = false }
+pub type Quiz { classroom: Classroom, is_paused: Bool = false, pub readonly is_over: Bool = false }
 
 pub fn Quiz.new(take classroom: Classroom) -> Quiz { Quiz { classroom } }
 
@@ -27,6 +27,7 @@ pub fn Quiz.handle(edit self, typed: Command) -> Text {
   match typed {
     :verdict(is_known) => @answer(is_known)
     :undo => @undo()
+    :pause => @pause()
     :name(name) => @call_up(name)
     :help => command.help
     :blank => ""
@@ -44,7 +45,7 @@ pub fn Quiz.report(self) -> Text {
 
 // It's none between pupils.
 fn Quiz.question(self) -> Skill? {
-  if @classroom.current is none { none } else { @classroom.possibilities.question() }
+  if @classroom.current is none or @is_paused { none } else { @classroom.possibilities.question() }
 }
 
 fn Quiz.call_up(edit self, name: Str) -> Text {
@@ -52,6 +53,7 @@ fn Quiz.call_up(edit self, name: Str) -> Text {
 
   class_size = @classroom.pupils.size
   @classroom.call_up(name)
+  @is_paused = false
   if @classroom.pupils.size > class_size { return "" }
   "Going back to {@pupil_name()}. Another child of that name needs a fuller one.\n"
     + @result_if_any()
@@ -67,6 +69,7 @@ fn Quiz.answer(edit self, is_known: Bool) -> Text {
 fn Quiz.undo(edit self) -> Text {
   if @classroom.current is none { return "There's nothing to take back.\n" }
 
+  @is_paused = false
   name = @pupil_name()
   verdict = @classroom.take_back() else {
     @classroom.remove_current_pupil()
@@ -75,6 +78,13 @@ fn Quiz.undo(edit self) -> Text {
 
   verb = if verdict.is_known { "knows" } else { "doesn't know" }
   "Taken back: {name} {verb} \"{@skill_name(verdict.skill)}\".\n"
+}
+
+fn Quiz.pause(edit self) -> Text {
+  if @question() is none { return "Nobody is being asked.\n" }
+
+  @is_paused = true
+  @result_if_any() + "To carry on later, type this pupil's name.\n"
 }
 
 // Describes the current pupil, once there's no more to ask.

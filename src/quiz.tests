@@ -45,6 +45,28 @@ test "undoing past the first verdict takes back the name, and stops there" {
   expect quiz.prompt() == asks_for_a_name and quiz.report() == before
 }
 
+test "a pupil who is paused is placed as far as is certain, and can carry on later" {
+  var quiz = new_quiz()
+  _ = quiz.enter("Ana,n,y")
+  question = quiz.prompt()
+  expect quiz.enter("p") == """
+    Ana knows at least 2 of 5 skills.
+      Knows up to: Add
+      Ready to learn: Subtract
+      Not settled: Multiply
+    To carry on later, type this pupil's name.
+
+    """
+  expect quiz.prompt() == asks_for_a_name
+  expect quiz.enter("p") == "Nobody is being asked.\n"
+  expect quiz.enter("y").starts_with("No question is waiting.")
+
+  _ = quiz.enter("Luis,y,p,Ana")
+  expect quiz.prompt() == question
+  _ = quiz.enter("p,u")
+  expect quiz.prompt().starts_with("Does Ana know \"Add\"?")
+}
+
 test "a line that doesn't fit changes nothing" {
   var quiz = new_quiz()
   expect quiz.enter("y") == "No question is waiting. Type a name, or u to undo a verdict.\n"
