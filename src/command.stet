@@ -4,6 +4,8 @@ import unicode
 // A word that's a command is never a name, so one "y" too many doesn't add a pupil.
 pub type Command =
   | verdict(is_known: Bool)
+  | verdict_on(number: u64, is_known: Bool)  // The teacher counts skills from 1.
+  | list
   | undo
   | pause
   | quit
@@ -14,11 +16,13 @@ pub type Command =
 
 pub const help = """
   Type one of these, and then Enter.
-    y   the pupil knows the skill
-    n   the pupil doesn't know it yet
-    u   undo this pupil's latest verdict
-    p   pause this pupil, and go on to another
-    q   finish, and show the groups
+    y           the pupil knows the skill
+    n           the pupil doesn't know it yet
+    y 7 or n 7  the same for a skill of your own choice, by its number
+    l           list the skills, with their numbers
+    u           undo this pupil's latest verdict
+    p           pause this pupil, and go on to another
+    q           finish, and show the groups
   When you're asked for a name, you can give an earlier pupil's to go back to them.
 
   """
@@ -28,10 +32,16 @@ pub fn Command.parse(line: [u8]) -> Command {
   typed = unicode.words(text).join(" ")
   if typed.chars.any(c => c.is_unsafe_to_print()) { return :unreadable }
 
-  match typed.lower_ascii() {
+  lower = typed.lower_ascii()
+  (word, rest) = lower.cut(' ')
+  if verdict_in(word) is some(is_known) {
+    digits = rest else return :verdict(is_known)
+    if digits.to_u64() is some(number) { return :verdict_on(number, is_known) }
+  }
+
+  match lower {
     "" => :blank
-    "y" | "yes" => :verdict(true)
-    "n" | "no" => :verdict(false)
+    "l" | "list" => :list
     "u" | "undo" => :undo
     "p" | "pause" => :pause
     "q" | "quit" => :quit
@@ -40,6 +50,16 @@ pub fn Command.parse(line: [u8]) -> Command {
   }
 }
 
+fn verdict_in(word: Str) -> Bool? {
+  match word {
+    "y" | "yes" => true
+    "n" | "no" => false
+    else => none
+  }
+}
+
+expect Command.parse("n  12") == :verdict_on(12, false)
+expect Command.parse("No Li") == :name("No Li")
 expect Command.parse(" YES ") == :verdict(true)
 expect Command.parse("  Ana \t María") == :name("Ana María")
 expect Command.parse("\t") == :blank

@@ -5,6 +5,8 @@ import ./possibilities { Verdict }
 import ./report
 import ./skills { Skill }
 
+const no_question = "No question is waiting. Type a name, or u to undo a verdict.\n"
+
 pub type Quiz { classroom: Classroom, is_paused: Bool = false, pub readonly is_over: Bool = false }
 
 pub fn Quiz.new(take classroom: Classroom) -> Quiz { Quiz { classroom } }
@@ -26,6 +28,8 @@ pub fn Quiz.prompt(self) -> Text {
 pub fn Quiz.handle(edit self, typed: Command) -> Text {
   match typed {
     :verdict(is_known) => @answer(is_known)
+    :verdict_on(number, is_known) => @answer_on(number, is_known)
+    :list => report.of_skills(@classroom.curriculum, @classroom.current_pupil()?.placement)
     :undo => @undo()
     :pause => @pause()
     :name(name) => @call_up(name)
@@ -60,9 +64,26 @@ fn Quiz.call_up(edit self, name: Str) -> Text {
 }
 
 fn Quiz.answer(edit self, is_known: Bool) -> Text {
-  skill = @question() else return "No question is waiting. Type a name, or u to undo a verdict.\n"
+  skill = @question() else return no_question
   @classroom.record(Verdict { skill, is_known })
   @result_if_any()
+}
+
+fn Quiz.answer_on(edit self, number: u64, is_known: Bool) -> Text {
+  if @question() is none { return no_question }
+  if not 1 <= number <= u64(@classroom.curriculum.names.size) {
+    return "There's no skill {number}. Type l to list them.\n"
+  }
+
+  verdict = Verdict { skill: Int(number) - 1, is_known }
+  if not @classroom.possibilities.tally().is_open(verdict.skill) {
+    settled = Verdict { ..verdict, is_known: skills.has(@pupil().placement.known, verdict.skill) }
+    advice = if settled == verdict { "" } else { " If that's wrong, undo with u." }
+    return "Earlier verdicts already show that {@in_words(settled)}.{advice}\n"
+  }
+
+  @classroom.record(verdict)
+  "Noted: {@in_words(verdict)}.\n" + @result_if_any()
 }
 
 // A pupil stays called up after the last question, so that its verdict can be taken back too.
@@ -76,8 +97,7 @@ fn Quiz.undo(edit self) -> Text {
     return "{name} had no verdicts, so the name is taken back.\n"
   }
 
-  verb = if verdict.is_known { "knows" } else { "doesn't know" }
-  "Taken back: {name} {verb} \"{@skill_name(verdict.skill)}\".\n"
+  "Taken back: {@in_words(verdict)}.\n"
 }
 
 fn Quiz.pause(edit self) -> Text {
@@ -90,6 +110,11 @@ fn Quiz.pause(edit self) -> Text {
 // Describes the current pupil, once there's no more to ask.
 fn Quiz.result_if_any(self) -> Text {
   if @question() is none { report.of_pupil(@classroom.curriculum, @pupil()) } else { "" }
+}
+
+fn Quiz.in_words(self, verdict: Verdict) -> Text {
+  verb = if verdict.is_known { "knows" } else { "doesn't know" }
+  "{@pupil_name()} {verb} \"{@skill_name(verdict.skill)}\""
 }
 
 fn Quiz.pupil(self) -> read classroom.Pupil {

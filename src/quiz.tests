@@ -67,6 +67,37 @@ test "a pupil who is paused is placed as far as is certain, and can carry on lat
   expect quiz.prompt().starts_with("Does Ana know \"Add\"?")
 }
 
+test "the teacher can test a skill of her own choice" {
+  var quiz = new_quiz()
+  expect quiz.enter("l") == "1  Count\n2  Add\n3  Subtract\n4  Multiply\n5  Divide\n"
+  expect quiz.enter("y 1") == no_question
+  expect quiz.enter("Ana,y 1") == "Noted: Ana knows \"Count\".\n"
+  expect quiz.enter("n 2,l") == """
+    1  Count     known
+    2  Add       ready to learn
+    3  Subtract  ?
+    4  Multiply  not yet
+    5  Divide    not yet
+
+    """
+  expect quiz.enter("y 3").ends_with("Ready to learn: Add\n")
+}
+
+test "a verdict on a skill that's settled, or isn't there, changes nothing" {
+  var quiz = new_quiz()
+  _ = quiz.enter("Ana,y 4")
+  before = (quiz.prompt(), quiz.report())
+  settled = "Earlier verdicts already show that Ana knows \"Count\"."
+  expect quiz.enter("y 1") == "{settled}\n"
+  expect quiz.enter("n 1") == "{settled} If that's wrong, undo with u.\n"
+  for number in ["0", "6", "41", "18446744073709551615"] {
+    expect quiz.enter("y {number}") == "There's no skill {number}. Type l to list them.\n"
+  }
+
+  expect (quiz.prompt(), quiz.report()) == before
+  expect quiz.enter("u") == "Taken back: Ana knows \"Multiply\".\n"
+}
+
 test "a line that doesn't fit changes nothing" {
   var quiz = new_quiz()
   expect quiz.enter("y") == "No question is waiting. Type a name, or u to undo a verdict.\n"

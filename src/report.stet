@@ -1,8 +1,10 @@
 // Puts the results into words.
+import unicode
 import ./classroom { Pupil }
 import ./curriculum { Curriculum }
 import ./groups
-import ./skills { SkillSet }
+import ./placement { Placement }
+import ./skills { Skill, SkillSet, has }
 
 pub fn of_pupil(curriculum: Curriculum, pupil: Pupil) -> Text {
   placement = pupil.placement
@@ -33,6 +35,24 @@ pub fn of_class(curriculum: Curriculum, pupils: [Pupil]) -> Text {
   text
     + labeled("No group, since every skill is known", names_of(finished))
     + labeled("No group until more is asked", names_of(unfinished))
+}
+
+// Numbers the skills, and says where a pupil stands on each.
+pub fn of_skills(curriculum: Curriculum, placement: Placement?) -> Text {
+  var rows = List<List<Text>>()
+  for skill, name in curriculum.names {
+    var row: List<Text> = ["{skill + 1}", name]
+    if placement is some(found) { row.push(standing(found, skill)) }
+    rows.push(row)
+  }
+
+  unicode.format_table(rows, [:right])
+}
+
+fn standing(placement: Placement, skill: Skill) -> Str {
+  if has(placement.known, skill) { return "known" }
+  if has(placement.unsettled, skill) { return "?" }
+  if has(placement.ready, skill) { "ready to learn" } else { "not yet" }
 }
 
 // The known skills that no other known skill builds on. They imply the rest.

@@ -1,5 +1,3 @@
-import ./placement { Placement }
-
 fn sums() -> Curriculum {
   Curriculum.parse("Count\nAdd: Count\nSubtract: Count\nMultiply: Add")
 }
