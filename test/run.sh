@@ -19,8 +19,18 @@ expect_text() {
 }
 
 printf 'Count\nAdd: Count\n' > skills
-expect_exit 0 "$PROGRAM" skills
-expect_text out '2 skills'
+printf 'Ana\ny\nn\n' > answers
+expect_exit 0 "$PROGRAM" skills < answers
+expect_text out 'Add: Ana'
+
+# Forty unrelated skills have 2^40 sets, which would take 8 TB.
+seq 40 > unrelated
+expect_exit 1 "$PROGRAM" unrelated
+expect_text err 'than the limit of 10,000,000'
+
+# A folder can be opened as standard input, but not read.
+expect_exit 2 "$PROGRAM" skills < .
+expect_text out 'Nobody was tested'
 
 expect_exit 2 "$PROGRAM" missing
 expect_text err 'no such file or folder'
