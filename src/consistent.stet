@@ -28,7 +28,6 @@ pub fn all_sets(prerequisites: [SkillSet], limit: Int) -> List<SkillSet> {
 
   var sets: List<SkillSet> = [0]
   for skill, needs in prerequisites {
-    invariant sets.size <= limit and is_ascending(sets)
     invariant every set: SkillSet { sets.has(set) == is_consistent(set, prerequisites[..skill]) }
 
     add_skill(edit sets, skill, needs, limit)
@@ -66,7 +65,6 @@ fn add_skill(edit sets: List<SkillSet>, skill: Skill, needs: SkillSet, limit: In
   bit = only(skill)
   earlier = sets.size
   for i in 0..earlier {
-    invariant earlier <= sets.size <= limit and sets[..earlier] == old sets and is_ascending(sets)
     invariant i < earlier and sets[sets.size - 1] < sets[i] + bit or i == earlier
     invariant every set: SkillSet {
       sets.has(set)

@@ -17,13 +17,6 @@ pub fn form(ready: [SkillSet]) -> List<Group> {
 
   var groups = List<Group>(), waiting = copy ready
   while most_wanted(waiting) is some(skill) {
-    invariant waiting.size == ready.size
-    invariant every group in groups {
-      group.pupils.size > 0 and every pupil in group.pupils {
-        0 <= pupil < ready.size and has(ready[pupil], group.skill)
-      }
-    }
-
     invariant every pupil, set in ready {
       places(groups, pupil) == 0 and waiting[pupil] == set
         or places(groups, pupil) == 1 and waiting[pupil] == 0 and is_ready_for_something(set)

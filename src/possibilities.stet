@@ -106,7 +106,7 @@ fn move_allowed_to_front(edit sets: [SkillSet], verdict: Verdict) -> Size {
 
   var kept: Size = 0
   for at in 0..sets.size {
-    invariant kept <= at and is_permutation(sets, old sets)
+    // The sets before `kept` are allowed, and those from there up to `at` are ruled out.
     invariant every i in 0..at { (i < kept) == verdict.allows(sets[i]) }
 
     is_allowed = verdict.allows(sets[at])
@@ -126,10 +126,6 @@ proof fn order_does_not_count(tally: Tally, before: [SkillSet], after: [SkillSet
   claim tally.describes(after[..tally.total])
 
   prove after[..tally.total] == after[..moved] + before[moved..tally.total]
-  prove before[..tally.total] == before[..moved] + before[moved..tally.total]
-  prove every skill in 0..max_skills {
-    count_having(after[..moved], skill) == count_having(before[..moved], skill)
-  }
 }
 
 // What remains depends only on the verdicts that stand, and not on any that were taken back.

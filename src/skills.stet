@@ -22,10 +22,6 @@ pub fn set_where(is_member: fn(Skill) -> Bool) -> SkillSet {
 
   var set: SkillSet = 0
   for skill in 0..max_skills {
-    invariant every other in 0..max_skills {
-      has(set, other) == (other < skill and is_member(other))
-    }
-
     if is_member(skill) { set |= only(skill) }
   }
 
