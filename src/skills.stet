@@ -15,7 +15,13 @@ pub inline fn only(skill: Skill) -> SkillSet {
   u64(1) << skill
 }
 
-pub inline fn includes(set: SkillSet, part: SkillSet) -> Bool { (set & part) == part }
+pub inline fn includes(set: SkillSet, part: SkillSet) -> Bool {
+  claim result == every bit in 0..64 {
+    if has_bit(part, bit) { has_bit(set, bit) }
+  } by bits
+
+  (set & part) == part
+}
 
 pub fn set_where(is_member: fn(Skill) -> Bool) -> SkillSet {
   claim every skill in 0..max_skills { has(result, skill) == is_member(skill) }
