@@ -24,3 +24,14 @@
 6. Everyone in a group is ready for its skill, and every child who is ready for something is in
    exactly one group.
 7. What I say about one child never changes another child's result.
+
+## Other rules that a user would notice
+- Skills keep the file's order, except that one moves down until it follows its prerequisites. The
+  numbers that `l` shows are in that order, and so is the choice between questions or groups that tie.
+- Names of skills and of children match whatever their case or spacing. Accents count.
+- A command, such as `y` or `list`, can't be a child's name. Each letter can be typed as its whole word.
+- A verdict on a skill that's already settled is refused, whether or not it agrees.
+- `u` for a child with no verdicts takes back the name. It never reaches another child's verdicts.
+- A child whose quiz wasn't finished is still grouped, if some skill is certain to suit them. The
+  report names the skills that aren't settled, and each child who is in no group.
+- If standard input fails, the report on the verdicts so far is still printed.
