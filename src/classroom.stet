@@ -1,9 +1,9 @@
-// The whole class. One pupil at a time is called up, and has the use of the one list of sets.
+// The whole class. One pupil at a time is called up, and has the use of the one catalog of sets.
 import unicode
+import ./catalog { Catalog }
 import ./curriculum { Curriculum }
 import ./placement { Placement }
 import ./possibilities { Possibilities, Verdict }
-import ./skills { SkillSet }
 
 pub data Pupil { name: Text, verdicts: List<Verdict>, placement: Placement }
 
@@ -15,8 +15,8 @@ pub type Classroom {
   pub readonly current: Int? = none,
 }
 
-pub fn Classroom.new(take curriculum: Curriculum, take sets: List<SkillSet>) -> Classroom {
-  Classroom { curriculum, possibilities: Possibilities.new(sets) }
+pub fn Classroom.new(take curriculum: Curriculum, take catalog: Catalog) -> Classroom {
+  Classroom { curriculum, possibilities: Possibilities.new(catalog) }
 }
 
 pub fn Classroom.current_pupil(self) -> read Pupil? { @pupils[try @current] }

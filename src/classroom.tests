@@ -1,8 +1,6 @@
-import ./consistent
-
 fn empty_classroom() -> Classroom {
   curriculum = Curriculum.parse("a\nb: a\nc: a\nd: b, c\ne")
-  Classroom.new(curriculum, consistent.all_sets(curriculum.prerequisites, 100))
+  Classroom.new(curriculum, Catalog.of(curriculum.prerequisites, 100))
 }
 
 type Child = ana | luis | killa

@@ -2,9 +2,9 @@
 import cli
 import io
 import system
+import ./catalog { Catalog }
 import ./classroom { Classroom }
 import ./command { Command }
-import ./consistent
 import ./curriculum { Curriculum }
 import ./quiz { Quiz }
 
@@ -14,7 +14,7 @@ type Limit = Int where it >= 1
 // as "Add with carrying: Add within 20, Place value".
 data Options {
   skills: cli.File,
-  limit: Limit = 10_000_000,  // the most skill sets to hold, at 8 bytes each
+  limit: Limit = 10_000_000,  // the most skill sets to hold, at about 2 bytes each
 }
 
 Options is cli.Cli { skills as "SKILLS" }
@@ -43,12 +43,12 @@ fn main() -> u8 {
     return report_error(1, "{file.text()}: {mistake.message()}")
   }
 
-  sets = consistent.all_sets(curriculum.prerequisites, options.limit) catch _ {
+  catalog = Catalog.of(curriculum.prerequisites, options.limit) catch _ {
     problem = "there are more possible skill sets than the limit of {options.limit.with_commas()}"
     return report_error(1, "{file.text()}: {problem}. Add prerequisites, or raise --limit.")
   }
 
-  var quiz = Quiz.new(Classroom.new(curriculum, sets))
+  var quiz = Quiz.new(Classroom.new(curriculum, catalog))
   var exit_code: u8 = 0
 
   // If the input breaks off, the verdicts so far are still worth a report.

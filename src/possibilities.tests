@@ -1,43 +1,48 @@
-// With only a few skills, the steps often meet the same one.
-type FewSkills = Int where 0 <= it < 6
-type Step = record(FewSkills, Bool) | take_back
+import ./consistent
+import ./samples
 
-fn Possibilities.sorted_remaining(self) -> List<SkillSet> { @sets[..@tally().total].sorted() }
+type Step = record(Skill, Bool) | answer(Bool) | take_back
 
-test "it agrees with a stack of filtered copies" (steps: List<Step>, absent: List<u8>) {
-  sets = List.filled_by(64, n => u64(n)).filter(set => set == 0 or not absent.has(u8(set)))
-  var possibilities = Possibilities.new(sets), copies: List<List<SkillSet>> = [sets]
+test "it agrees with a stack of filtered copies" (steps: List<Step>) {
+  prerequisites = samples.any_prerequisites(200)
+  var possibilities = Possibilities.new(Catalog.of(prerequisites, 200))
+  var copies: List<List<SkillSet>> = [consistent.all_sets(prerequisites, 200)]
   for step in steps {
-    match step {
-      :record(skill, is_known) => {
-        latest = copies[copies.size - 1]
-        kept = latest.filter(set => skills.members(set).has(skill) == is_known)
-        is_open = 0 < kept.size < latest.size
-        expect possibilities.tally().is_open(skill) == is_open
-        if is_open {
-          possibilities.record(Verdict { skill, is_known })
-          copies.push(kept)
-        }
-      }
-      :take_back => {
-        expect (possibilities.take_back() is none) == (copies.size == 1)
-        if copies.size > 1 { _ = copies.pop() }
-      }
+    verdict: Verdict? = match step {
+      :record(skill, is_known) => Verdict { skill, is_known }
+      :answer(is_known) => Verdict { skill: possibilities.question() else 0, is_known }
+      :take_back => none
     }
 
-    expect possibilities.sorted_remaining() == copies[copies.size - 1]
+    if verdict is some(given) {
+      latest = copies[copies.size - 1]
+      kept = latest.filter(set => skills.members(set).has(given.skill) == given.is_known)
+      is_open = 0 < kept.size < latest.size
+      expect possibilities.tally().is_open(given.skill) == is_open
+      if is_open {
+        possibilities.record(given)
+        copies.push(kept)
+      }
+    } else {
+      expect (possibilities.take_back() is none) == (copies.size == 1)
+      if copies.size > 1 { _ = copies.pop() }
+    }
+
+    claim possibilities.remaining().sorted() == copies[copies.size - 1]
     expect possibilities.tally() == Tally.of(copies[copies.size - 1])
   }
 }
 
 test "verdicts are taken back latest first" {
-  var possibilities = Possibilities.new([0, 1, 1 << 39, 1 << 39 | 1])
+  // Skills 0 to 38 are a chain, and 39 stands alone.
+  prerequisites = List.filled_by(39, skill => (u64(1) << skill) / 2) + [u64(0)]
+  var possibilities = Possibilities.new(Catalog.of(prerequisites, 80))
   (first, second) = (Verdict { skill: 39, is_known: true }, Verdict { skill: 0, is_known: false })
   possibilities.record(first)
   possibilities.record(second)
-  expect possibilities.sorted_remaining() == [1 << 39]
+  expect possibilities.tally() == Tally.of([1 << 39])
   expect possibilities.take_back() == second
   expect possibilities.take_back() == first
   expect possibilities.take_back() is none
-  expect possibilities.sorted_remaining() == [0, 1, 1 << 39, 1 << 39 | 1]
+  expect possibilities.tally() == Tally.of(consistent.all_sets(prerequisites, 80))
 }

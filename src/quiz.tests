@@ -1,11 +1,11 @@
-import ./consistent
+import ./catalog { Catalog }
 import ./curriculum { Curriculum }
 
 fn new_quiz() -> Quiz {
   curriculum = Curriculum.parse(
     "Count\nAdd: Count\nSubtract: Count\nMultiply: Add\nDivide: Multiply, Subtract"
   )
-  Quiz.new(Classroom.new(curriculum, consistent.all_sets(curriculum.prerequisites, 100)))
+  Quiz.new(Classroom.new(curriculum, Catalog.of(curriculum.prerequisites, 100)))
 }
 
 // Types each of the lines, which are separated by commas, and returns the last reply.
