@@ -3,16 +3,21 @@
 // The catalog never changes. The verdicts are a filter on it, so taking one back only drops that
 // verdict and its tally.
 import ./catalog { Catalog, Filter }
-import ./skills { Skill, SkillSet, has, max_skills }
+import ./skills { Skill, SkillSet, has, max_skills, only }
 import ./tally { Tally, count_having }
+
+// A tally is only remembered if it's drawn from at least one in this many of all the sets.
+const remembered_share = 256
 
 pub data Verdict { skill: Skill, is_known: Bool }
 
 pub inline fn Verdict.allows(self, set: SkillSet) -> Bool { has(set, @skill) == @is_known }
 
-// `tallies[n]` is of the sets that the first n verdicts allow.
+// `tallies[n]` is of the sets that the first n verdicts allow. Children start with the same
+// questions, which are the slow ones, so those tallies are `remembered` from one child to the next.
 pub type Possibilities {
   catalog: Catalog,
+  remembered: Map<Filter, Tally>,
   tallies: List<Tally>,
   pub readonly verdicts: List<Verdict>,
 }
@@ -21,6 +26,7 @@ pub type Possibilities {
     tally.total > 0
       and tally.describes(@catalog.sets().filter(set => all_allow(@verdicts[..n], set)))
   }
+  tested claim every filter, tally in @remembered { tally == @catalog.tally(filter) }
 
 pub spec fn all_allow(verdicts: [Verdict], set: SkillSet) -> Bool {
   every verdict in verdicts { verdict.allows(set) }
@@ -37,7 +43,7 @@ pub fn Possibilities.new(take catalog: Catalog) -> Possibilities {
   claim result.all() == (old catalog).sets() and result.verdicts.is_empty()
 
   tally = catalog.tally(Filter {})
-  Possibilities { catalog, tallies: [tally], verdicts: [] }
+  Possibilities { catalog, remembered: Map(), tallies: [tally], verdicts: [] }
 }
 
 pub fn Possibilities.tally(self) -> Tally {
@@ -75,14 +81,21 @@ pub fn Possibilities.record(edit self, verdict: Verdict) {
     @remaining().has(set) == ((old self).remaining().has(set) and verdict.allows(set))
   }
 
+  having = @tally_having(verdict.skill)
+  @tallies.push(if verdict.is_known { having } else { @tally().without(having) })
   @verdicts.push(verdict)
-  var filter = Filter {}
-  for each in @verdicts {
-    filter.asked |= skills.only(each.skill)
-    if each.is_known { filter.known |= skills.only(each.skill) }
+}
+
+// Counts the remaining sets that have this skill. That serves for either verdict on it.
+fn Possibilities.tally_having(edit self, skill: Skill) -> Tally {
+  var filter = Filter { asked: only(skill), known: only(skill) }
+  for verdict in @verdicts {
+    filter.asked |= only(verdict.skill)
+    filter.known |= if verdict.is_known { only(verdict.skill) } else { 0 }
   }
 
-  @tallies.push(@catalog.tally(filter))
+  if @tally().total < @tallies[0].total / remembered_share { return @catalog.tally(filter) }
+  @remembered.get_or_insert_by(filter, () => @catalog.tally(filter))
 }
 
 // Returns the verdict that was taken back, which is the latest.

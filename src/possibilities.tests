@@ -46,3 +46,15 @@ test "verdicts are taken back latest first" {
   expect possibilities.take_back() is none
   expect possibilities.tally() == Tally.of(consistent.all_sets(prerequisites, 80))
 }
+
+test "a remembered tally serves another child, whatever the verdict or the order" {
+  var possibilities = Possibilities.new(Catalog.of([0, 0, 0, 0b011], 10))
+  possibilities.record(Verdict { skill: 0, is_known: true })
+  possibilities.record(Verdict { skill: 1, is_known: true })
+  while possibilities.take_back() is not none {}
+
+  possibilities.record(Verdict { skill: 1, is_known: true })
+  possibilities.record(Verdict { skill: 0, is_known: false })
+  expect possibilities.tally() == Tally.of([0b010, 0b110])
+  expect possibilities.remembered.size == 3
+}

@@ -93,6 +93,16 @@ inline fn counter(word: u64, byte: Int) -> u64 {
   (word >> (8 * byte)) & 0xff
 }
 
+// Takes away the tally of some of the same sets.
+pub fn Tally.without(self, part: Tally) -> Tally {
+  claim result.total == @total - part.total
+  claim every skill in 0..max_skills { result.having[skill] == @having[skill] - part.having[skill] }
+
+  var having = copy @having
+  for skill in 0..max_skills { having[skill] -= part.having[skill] }
+  Tally { total: @total - part.total, having }
+}
+
 // A skill is open while some of the sets have it and some don't.
 pub fn Tally.is_open(self, skill: Skill) -> Bool { 0 < @having[skill] < @total }
 

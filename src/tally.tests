@@ -24,3 +24,10 @@ test "the question is the most even split, and the earliest in a tie" {
 }
 
 test "there's no question when one set is left" { expect Tally.of([0b101]).best_question() is none }
+
+test "taking some sets away leaves the tally of the others" (
+  gone: List<SkillSet>,
+  kept: List<SkillSet>,
+) {
+  expect Tally.of(gone + kept).without(Tally.of(gone)) == Tally.of(kept)
+}
