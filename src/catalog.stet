@@ -3,8 +3,10 @@
 // The sets are bit masks in ascending order, so long runs of them differ only in their low 16 bits.
 // Each set has its own word for those, and the high bits are held once, as the head of the run.
 import masks
+import ./census { Census }
 import ./consistent { TooMany }
 import ./implications { Implications, Settled }
+import ./layout { Layout }
 import ./skills { SkillSet, max_skills }
 import ./tally { Tally }
 import ./words { Pattern, Summary, word_bits }
@@ -24,6 +26,7 @@ type Run { start: Size, summary: u32 }
 type Page { in_all: u32, in_any: u32 }
 
 pub type Catalog {
+  layout: Layout,
   words: List<u16>,
   runs: List<Run>,
   heads: List<u32>,
@@ -40,8 +43,9 @@ pub type Catalog {
 
 // Every set, as a whole mask.
 pub spec fn Catalog.sets(self) -> List<SkillSet> {
-  range_list(0, @runs.size)
-    .flat_map(at => @words_of(@runs[at]).map(word => u64(@heads[at]) << word_bits | u64(word)))
+  range_list(0, @runs.size).flat_map(
+    at => @words_of(@runs[at]).map(word => @layout.set(u64(@heads[at]) << word_bits | u64(word)))
+  )
 }
 
 pub fn Catalog.of(prerequisites: [SkillSet], limit: Int) -> Catalog {
@@ -51,35 +55,46 @@ pub fn Catalog.of(prerequisites: [SkillSet], limit: Int) -> Catalog {
     result.sets().sorted() == consistent.all_sets(prerequisites, limit)
   }
 
-  implications = Implications.of(prerequisites)
-  low = implications.all & 0xffff
-  var runs = List<Run>(), heads = List<u32>(), summaries = List<Summary>(), total = 0
+  by_skill = Implications.of(prerequisites)
+  var census = Census.new(by_skill)
+  total = census.count(by_skill.all)
+  if total > limit { fail TooMany {} }
 
-  // A run's words depend only on what its head settles about the low skills.
-  var seen = Map<Settled, u32>(), first_runs = List<List<u16>>()
+  layout = Layout.choose(by_skill, edit census)
+  implications = layout.arrange(by_skill)
+  low = implications.all & 0xffff
+  run_count = census.count(layout.set(implications.all & ~low))
+  var runs = List<Run>(), heads = List<u32>(), summaries = List<Summary>()
+  runs.reserve_exact(run_count)
+  heads.reserve_exact(run_count)
+
+  // A run's words depend only on what its head settles about the low skills, so most runs are
+  // copied from an earlier one.
+  var all_words = List.filled(total + words.lanes, u16(0)), end: Size = 0
+  var first_runs = Map<Settled, Run>()
   implications.each_way(implications.all & ~low, Settled {}, head => {
     given = Settled { known: head.known & low, lacked: head.lacked & low }
-    summary = seen.get_or_insert_by(given, () => {
-      var listed = List<u16>()
-      implications.each_way(low, given, way => listed.push(u16(way.known)))
-      summaries.push(Summary.of(listed))
-      first_runs.push(listed)
-      u32(summaries.size - 1)
-    })
-
-    runs.push(Run { start: total, summary })
+    start = end
     heads.push(u32(head.known >> word_bits))
-    total += summaries[summary].size
-    if total > limit { fail TooMany {} }
+    if first_runs.get(given) is some(first) {
+      end += summaries[first.summary].size
+      all_words.copy_items(first.start, start, end - start)
+      runs.push(Run { ..first, start })
+    } else {
+      implications.each_way(low, given, way => {
+        all_words[end] = u16(way.known & low)
+        end += 1
+      })
+
+      run = Run { start, summary: u32(summaries.size) }
+      summaries.push(Summary.of(all_words[start..end]))
+      first_runs[given] = run
+      runs.push(run)
+    }
   })
 
-  var all_words = List<u16>()
-  all_words.reserve_exact(total + words.lanes)
-  for run in runs { all_words.extend(first_runs[run.summary]) }
-  all_words.grow_by(words.lanes, 0)
-
   pages = heads.chunks(page_size).map(page => Page.of(page))
-  Catalog { words: all_words, runs, heads, pages, summaries }
+  Catalog { layout, words: all_words, runs, heads, pages, summaries }
 }
 
 fn Page.of(heads: [u32]) -> Page {
@@ -101,9 +116,9 @@ pub simd fn Catalog.tally(self, filter: Filter) -> Tally {
   require skills.includes(filter.asked, filter.known), filter.asked < 1 << max_skills
   tested claim result.describes(@sets().filter(set => filter.allows(set)))
 
-  asked = u32(filter.asked >> word_bits)
-  known = u32(filter.known >> word_bits)
-  pattern = Pattern { asked: u16.wrap(filter.asked), known: u16.wrap(filter.known) }
+  (all_asked, all_known) = (@layout.mask(filter.asked), @layout.mask(filter.known))
+  (asked, known) = (u32(all_asked >> word_bits), u32(all_known >> word_bits))
+  pattern = Pattern { asked: u16(all_asked & 0xffff), known: u16(all_known & 0xffff) }
 
   var tally = Tally { total: 0, having: [0; max_skills] }
   for number, page in @pages {
@@ -128,8 +143,10 @@ pub simd fn Catalog.tally(self, filter: Filter) -> Tally {
       }
     }
 
-    for bit in 0..word_bits { tally.having[bit] += in_words[bit] }
-    for bit in 0..head_bits { tally.having[word_bits + bit] += in_heads[bit] }
+    for bit in 0..word_bits { tally.having[@layout.skill(bit)] += in_words[bit] }
+    for bit in 0..head_bits {
+      tally.having[@layout.skill(word_bits + bit)] += in_heads[bit]
+    }
   }
 
   tally
