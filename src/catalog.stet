@@ -9,10 +9,11 @@ import ./implications { Implications, Settled }
 import ./layout { Layout }
 import ./skills { SkillSet, max_skills }
 import ./tally { Tally }
-import ./words { Pattern, Summary, word_bits }
+import ./words { Counter, Pattern, Summary, word_bits }
 
 const head_bits = max_skills - word_bits
 const page_size = 64
+const prefetch_distance = 3  // in runs
 
 // A set passes if it has just the `known` ones of the skills that were `asked` about.
 pub data Filter { asked: SkillSet = 0, known: SkillSet = 0 }
@@ -37,7 +38,7 @@ pub type Catalog {
   tested claim @pages == @heads.chunks(page_size).map(page => Page.of(page))
   tested claim every run in @runs {
     run.summary < @summaries.size
-      and run.start < run.start + @summaries[run.summary].size <= @words.size - words.lanes
+      and run.start < run.start + @summaries[run.summary].size <= @words.size - words.row_size
       and @summaries[run.summary] == Summary.of(@words_of(run))
   }
 
@@ -70,7 +71,7 @@ pub fn Catalog.of(prerequisites: [SkillSet], limit: Int) -> Catalog {
 
   // A run's words depend only on what its head settles about the low skills, so most runs are
   // copied from an earlier one.
-  var all_words = List.filled(total + words.lanes, u16(0)), end: Size = 0
+  var all_words = List.filled(total + words.row_size, u16(0)), end: Size = 0
   var first_runs = Map<Settled, Run>()
   implications.each_way(implications.all & ~low, Settled {}, head => {
     given = Settled { known: head.known & low, lacked: head.lacked & low }
@@ -118,36 +119,52 @@ pub simd fn Catalog.tally(self, filter: Filter) -> Tally {
 
   (all_asked, all_known) = (@layout.mask(filter.asked), @layout.mask(filter.known))
   (asked, known) = (u32(all_asked >> word_bits), u32(all_known >> word_bits))
-  pattern = Pattern { asked: u16(all_asked & 0xffff), known: u16(all_known & 0xffff) }
+  pattern = Pattern { known: u16(all_known & 0xffff), lacked: u16(all_asked & ~all_known & 0xffff) }
 
-  var tally = Tally { total: 0, having: [0; max_skills] }
+  var total: Size = 0, in_words = Counter.new(), in_heads = [0; head_bits]
+  passing = @runs_that_pass(asked, known)
+  for at, number in passing {
+    invariant every count in in_heads { 0 <= count <= total }
+
+    if at + prefetch_distance < passing.size {
+      next = @runs[passing[at + prefetch_distance]]
+      words.prefetch_run(@words[next.start..], @summaries[next.summary], pattern)
+    }
+
+    run = @runs[number]
+    size = in_words.add_run(@words[run.start..], @summaries[run.summary], pattern)
+    total += size
+    head = u64(@heads[number])
+    for bit in 0..head_bits {
+      in_heads[bit] += if head & (u64(1) << bit) != 0 { size } else { 0 }
+    }
+  }
+
+  var having = [Size(0); max_skills]
+  for bit, count in in_words.totals() { having[@layout.skill(bit)] = count }
+  for bit, count in in_heads { having[@layout.skill(word_bits + bit)] = count }
+  Tally { total, having }
+}
+
+simd fn Catalog.runs_that_pass(self, asked: u32, known: u32) -> List<u32> {
+  var found = List<u32>()
   for number, page in @pages {
     if (known & ~page.in_any) | (asked & ~known & page.in_all) != 0 { continue }
 
     first = number * page_size
     heads = @heads[first..min(first + page_size, @heads.size)]
     var passing: u64 = 0
-    for k, head in heads { passing |= u64(head & asked == known) << k }
-
-    // A page has at most 2^22 sets, so these can't wrap.
-    var in_words = [u32(0); word_bits], in_heads = [u32(0); head_bits]
-    while passing != 0 {
-      at = masks.first_set_bit(passing)
-      passing = masks.clear_first_set_bit(passing)
-      run = @runs[first + at]
-      size = words.count_run(@words[run.start..], @summaries[run.summary], pattern, edit in_words)
-      tally.total += size
-      head = heads[at]
-      for bit in 0..head_bits {
-        in_heads[bit] +%= if head & (u32(1) << bit) != 0 { size } else { 0 }
-      }
+    if heads.size == page_size {
+      passing = masks.bitmask_x64(k => heads[k] & asked == known)
+    } else {
+      for k, head in heads { passing |= u64(head & asked == known) << k }
     }
 
-    for bit in 0..word_bits { tally.having[@layout.skill(bit)] += in_words[bit] }
-    for bit in 0..head_bits {
-      tally.having[@layout.skill(word_bits + bit)] += in_heads[bit]
+    while passing != 0 {
+      found.push(u32(first + masks.first_set_bit(passing)))
+      passing = masks.clear_first_set_bit(passing)
     }
   }
 
-  tally
+  found
 }
