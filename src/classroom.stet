@@ -7,12 +7,14 @@ import ./possibilities { Possibilities, Verdict }
 
 pub data Pupil { name: Text, verdicts: List<Verdict>, placement: Placement }
 
-// `possibilities` are those of the pupil at the position `current`.
+// `possibilities` are those of the pupil at the position `current`. `positions` has each pupil's
+// position under the key of their name.
 pub type Classroom {
   pub readonly curriculum: Curriculum,
   pub readonly possibilities: Possibilities,
   pub readonly pupils: List<Pupil> = [],
   pub readonly current: Int? = none,
+  positions: Map<Text, Int> = Map(),
 }
 
 pub fn Classroom.new(take curriculum: Curriculum, take catalog: Catalog) -> Classroom {
@@ -25,12 +27,11 @@ pub fn Classroom.current_pupil(self) -> read Pupil? { @pupils[try @current] }
 pub fn Classroom.call_up(edit self, name: Str) {
   while @possibilities.take_back() is not none {}
 
-  key = unicode.name_key(name)
-  if @pupils.find_where(pupil => unicode.name_key(pupil.name) == key) is some(position) {
+  position = @positions.get_or_insert(unicode.name_key(name), @pupils.size)
+  @current = position
+  if position < @pupils.size {
     for verdict in @pupils[position].verdicts { @possibilities.record(verdict) }
-    @current = position
   } else {
-    @current = @pupils.size
     @pupils.push(Pupil { name, verdicts: [], placement: @placement() })
   }
 }
@@ -51,7 +52,12 @@ pub fn Classroom.take_back(edit self) -> Verdict? {
 pub fn Classroom.remove_current_pupil(edit self) {
   require @possibilities.verdicts.is_empty()
 
-  _ = @pupils.remove(@current.take() else panic("nobody is called up"))
+  removed = @current.take() else panic("nobody is called up")
+  _ = @pupils.remove(removed)
+  @positions.retain((_, position) => position != removed)
+  for _, edit position in @positions {
+    if position > removed { position -= 1 }
+  }
 }
 
 fn Classroom.update_current_pupil(edit self) {

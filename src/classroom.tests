@@ -47,4 +47,10 @@ test "a mistyped name can be removed" {
   classroom.remove_current_pupil()
   expect classroom.pupils.map(pupil => pupil.name) == ["Ana"]
   expect classroom.current_pupil() is none
+
+  classroom.call_up("Anna")
+  classroom.call_up("Ana")
+  expect classroom.pupils.map(pupil => (pupil.name, pupil.verdicts.size))
+    == [("Ana", 1), ("Anna", 0)]
+  expect classroom.current == 0
 }

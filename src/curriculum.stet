@@ -31,8 +31,8 @@ pub fn Mistake.message(self) -> Text {
   }
 }
 
-// One line of the file. Its `needs` are still names.
-type Entry { line: Int, name: Text, needs: List<Text> }
+// One line of the file. Its name is looked up by `key`, and its `needs` are still names.
+type Entry { line: Int, name: Text, key: Text, needs: List<Text> }
 
 pub fn Curriculum.parse(text: Str) -> Curriculum {
   entries = read_entries(text)
@@ -73,7 +73,7 @@ fn read_entries(text: Str) -> List<Entry> {
 
     listed = after else ""
     needs = if listed.is_empty() { [] } else { listed.split(',').map(it => read_name(it, line)) }
-    entries.push(Entry { line, name, needs })
+    entries.push(Entry { line, name, key: unicode.name_key(name), needs })
   }
 
   if entries.is_empty() { fail Mistake.no_skills }
@@ -89,7 +89,7 @@ fn read_name(written: Str, line: Int) -> Text {
 
 fn find_entry(entries: [Entry], name: Str) -> Int? {
   key = unicode.name_key(name)
-  entries.find_where(entry => unicode.name_key(entry.name) == key)
+  entries.find_where(entry => entry.key == key)
 }
 
 fn position_of(entries: [Entry], name: Str, line: Int) -> Int {
