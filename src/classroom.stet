@@ -37,14 +37,18 @@ pub fn Classroom.call_up(edit self, name: Str) {
 }
 
 pub fn Classroom.record(edit self, verdict: Verdict) {
+  position = @position()
   @possibilities.record(verdict)
-  @update_current_pupil()
+  @pupils[position].verdicts.push(verdict)
+  @pupils[position].placement = @placement()
 }
 
 // Returns none if the current pupil has no verdicts.
 pub fn Classroom.take_back(edit self) -> Verdict? {
   verdict = try @possibilities.take_back()
-  @update_current_pupil()
+  position = @position()
+  _ = @pupils[position].verdicts.pop()
+  @pupils[position].placement = @placement()
   verdict
 }
 
@@ -60,11 +64,7 @@ pub fn Classroom.remove_current_pupil(edit self) {
   }
 }
 
-fn Classroom.update_current_pupil(edit self) {
-  position = @current else panic("nobody is called up")
-  @pupils[position].verdicts = @possibilities.verdicts
-  @pupils[position].placement = @placement()
-}
+fn Classroom.position(self) -> Int { @current else panic("nobody is called up") }
 
 fn Classroom.placement(self) -> Placement {
   Placement.of(@possibilities, @curriculum.prerequisites)

@@ -28,6 +28,9 @@ pub const help = """
   """
 
 pub fn Command.parse(line: [u8]) -> Command {
+  // Nearly every line is one of these.
+  if line is ['y'] | ['n'] { return :verdict(line[0] == 'y') }
+
   text = line.utf8() else return :unreadable
   typed = unicode.words(text).join(" ")
   if typed.chars.any(c => c.is_unsafe_to_print()) { return :unreadable }

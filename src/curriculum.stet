@@ -53,7 +53,14 @@ pub fn Curriculum.parse(text: Str) -> Curriculum {
 }
 
 pub fn Curriculum.names_of(self, set: SkillSet) -> Text {
-  skills.members(set).map(skill => @names[skill]).join(", ")
+  var text = ""
+  for skill, name in @names {
+    if not skills.has(set, skill) { continue }
+    if not text.is_empty() { text.add(", ") }
+    text.add(name)
+  }
+
+  text
 }
 
 fn read_entries(text: Str) -> List<Entry> {

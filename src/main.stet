@@ -29,7 +29,7 @@ fn print(text: Str) { Console.print(text.trim_suffix("\n")) }
 fn converse(edit quiz: Quiz) {
   var input = io.stdin(), reply = quiz.greeting()
   while not quiz.is_over {
-    print(reply + quiz.prompt())
+    print(if reply.is_empty() { quiz.prompt() } else { reply + quiz.prompt() })
     line = input.read_line() else return
     reply = quiz.handle(Command.parse(line))
   }

@@ -6,7 +6,7 @@ import ./skills { SkillSet, has, includes, max_skills }
 // The `unsettled` skills are those that the child may or may not know.
 pub data Placement { known: SkillSet, unsettled: SkillSet, ready: SkillSet }
 
-pub fn Placement.of(possibilities: Possibilities, prerequisites: [SkillSet]) -> Placement {
+pub simd fn Placement.of(possibilities: Possibilities, prerequisites: [SkillSet]) -> Placement {
   require prerequisites.size <= max_skills
 
   spec sets = possibilities.remaining()

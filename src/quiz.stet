@@ -7,7 +7,8 @@ import ./skills { Skill }
 
 const no_question = "No question is waiting. Type a name, or u to undo a verdict.\n"
 
-pub type Quiz { classroom: Classroom, is_paused: Bool = false, pub readonly is_over: Bool = false }
+// `question` is the one that's waiting for a verdict. It's none between pupils.
+pub type Quiz { classroom: Classroom, question: Skill? = none, pub readonly is_over: Bool = false }
 
 pub fn Quiz.new(take classroom: Classroom) -> Quiz { Quiz { classroom } }
 
@@ -18,10 +19,11 @@ pub fn Quiz.greeting(self) -> Text {
 }
 
 pub fn Quiz.prompt(self) -> Text {
-  skill = @question() else return "\nName of the next pupil? (q to finish)\n"
+  skill = @question else return "\nName of the next pupil? (q to finish)\n"
   tally = @classroom.possibilities.tally()
-  split = "{tally.having[skill].with_commas()} of {tally.total.with_commas()} possibilities have it"
-  "Does {@pupil_name()} know \"{@skill_name(skill)}\"? (y/n; {split})\n"
+  (having, total) = (tally.having[skill].with_commas(), tally.total.with_commas())
+  (pupil, name) = (@pupil_name(), @skill_name(skill))
+  "Does {pupil} know \"{name}\"? (y/n; {having} of {total} possibilities have it)\n"
 }
 
 // Returns the reply, which comes before the next prompt.
@@ -47,30 +49,32 @@ pub fn Quiz.report(self) -> Text {
   "\n" + report.of_class(@classroom.curriculum, @classroom.pupils)
 }
 
-// It's none between pupils.
-fn Quiz.question(self) -> Skill? {
-  if @classroom.current is none or @is_paused { none } else { @classroom.possibilities.question() }
+fn Quiz.choose_question(edit self) { @question = @classroom.possibilities.question() }
+
+fn Quiz.record(edit self, verdict: Verdict) {
+  @classroom.record(verdict)
+  @choose_question()
 }
 
 fn Quiz.call_up(edit self, name: Str) -> Text {
-  if @question() is not none { return "Please answer y or n, or type ? for help.\n" }
+  if @question is not none { return "Please answer y or n, or type ? for help.\n" }
 
   class_size = @classroom.pupils.size
   @classroom.call_up(name)
-  @is_paused = false
+  @choose_question()
   if @classroom.pupils.size > class_size { return "" }
   "Going back to {@pupil_name()}. Another child of that name needs a fuller one.\n"
     + @result_if_any()
 }
 
 fn Quiz.answer(edit self, is_known: Bool) -> Text {
-  skill = @question() else return no_question
-  @classroom.record(Verdict { skill, is_known })
+  skill = @question else return no_question
+  @record(Verdict { skill, is_known })
   @result_if_any()
 }
 
 fn Quiz.answer_on(edit self, number: u64, is_known: Bool) -> Text {
-  if @question() is none { return no_question }
+  if @question is none { return no_question }
   if not 1 <= number <= u64(@classroom.curriculum.names.size) {
     return "There's no skill {number}. Type l to list them.\n"
   }
@@ -82,7 +86,7 @@ fn Quiz.answer_on(edit self, number: u64, is_known: Bool) -> Text {
     return "Earlier verdicts already show that {@in_words(settled)}.{advice}\n"
   }
 
-  @classroom.record(verdict)
+  @record(verdict)
   "Noted: {@in_words(verdict)}.\n" + @result_if_any()
 }
 
@@ -90,26 +94,27 @@ fn Quiz.answer_on(edit self, number: u64, is_known: Bool) -> Text {
 fn Quiz.undo(edit self) -> Text {
   if @classroom.current is none { return "There's nothing to take back.\n" }
 
-  @is_paused = false
-  name = @pupil_name()
+  name = copy @pupil_name()
   verdict = @classroom.take_back() else {
     @classroom.remove_current_pupil()
+    @question = none
     return "{name} had no verdicts, so the name is taken back.\n"
   }
 
+  @choose_question()
   "Taken back: {@in_words(verdict)}.\n"
 }
 
 fn Quiz.pause(edit self) -> Text {
-  if @question() is none { return "Nobody is being asked.\n" }
+  if @question is none { return "Nobody is being asked.\n" }
 
-  @is_paused = true
+  @question = none
   @result_if_any() + "To carry on later, type this pupil's name.\n"
 }
 
 // Describes the current pupil, once there's no more to ask.
 fn Quiz.result_if_any(self) -> Text {
-  if @question() is none { report.of_pupil(@classroom.curriculum, @pupil()) } else { "" }
+  if @question is none { report.of_pupil(@classroom.curriculum, @pupil()) } else { "" }
 }
 
 fn Quiz.in_words(self, verdict: Verdict) -> Text {
@@ -121,6 +126,6 @@ fn Quiz.pupil(self) -> read classroom.Pupil {
   @classroom.current_pupil() else panic("nobody is called up")
 }
 
-fn Quiz.pupil_name(self) -> Text { @pupil().name }
+fn Quiz.pupil_name(self) -> Str { @pupil().name }
 
 fn Quiz.skill_name(self, skill: Skill) -> Str { @classroom.curriculum.names[skill] }

@@ -23,12 +23,12 @@ pub inline fn includes(set: SkillSet, part: SkillSet) -> Bool {
   (set & part) == part
 }
 
-pub fn set_where(is_member: fn(Skill) -> Bool) -> SkillSet {
+pub inline fn set_where(is_member: fn(Skill) -> Bool) -> SkillSet {
   claim every skill in 0..max_skills { has(result, skill) == is_member(skill) }
 
   var set: SkillSet = 0
   for skill in 0..max_skills {
-    if is_member(skill) { set |= only(skill) }
+    set |= if is_member(skill) { only(skill) } else { 0 }
   }
 
   set
