@@ -9,7 +9,7 @@ import ./implications { Implications, Settled }
 import ./layout { Layout }
 import ./skills { SkillSet, max_skills }
 import ./tally { Tally }
-import ./words { Counter, Pattern, Summary, word_bits }
+import ./words { Counter, Pattern, Summary, row_size, word_bits }
 
 const head_bits = max_skills - word_bits
 const page_size = 64
@@ -34,12 +34,14 @@ pub type Catalog {
   pages: List<Page>,
   summaries: List<Summary>,
 }
-  tested claim @heads.size == @runs.size > 0
+  where heads.size == runs.size and every run in runs {
+    run.summary < summaries.size
+      and run.start + summaries[run.summary].size <= words.size - row_size
+  }
   tested claim @pages == @heads.chunks(page_size).map(page => Page.of(page))
+  tested claim @runs.size > 0
   tested claim every run in @runs {
-    run.summary < @summaries.size
-      and run.start < run.start + @summaries[run.summary].size <= @words.size - words.row_size
-      and @summaries[run.summary] == Summary.of(@words_of(run))
+    @words_of(run).size > 0 and @summaries[run.summary] == Summary.of(@words_of(run))
   }
 
 // Every set, as a whole mask.
@@ -71,7 +73,7 @@ pub fn Catalog.of(prerequisites: [SkillSet], limit: Int) -> Catalog {
 
   // A run's words depend only on what its head settles about the low skills, so most runs are
   // copied from an earlier one.
-  var all_words = List.filled(total + words.row_size, u16(0)), end: Size = 0
+  var all_words = List.filled(total + row_size, u16(0)), end: Size = 0
   var first_runs = Map<Settled, Run>()
   implications.each_way(implications.all & ~low, Settled {}, head => {
     given = Settled { known: head.known & low, lacked: head.lacked & low }

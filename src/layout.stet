@@ -13,6 +13,7 @@ import ./skills { Skill, SkillSet, has, max_skills, only }
 const worthwhile_growth = 1.3
 
 pub type Layout { skill_at: [Skill; max_skills], bit_of: [Skill; max_skills] }
+  where every skill, bit in bit_of { skill_at[bit] == skill }
 
 // The `skills` build on one another. The best question among them has `split` sets on its smaller
 // side, and each of them multiplies the number of sets by `growth`, on average.
@@ -40,10 +41,20 @@ pub fn Layout.choose(implications: Implications, edit census: Census) -> Layout 
 pub fn Layout.skill(self, bit: Skill) -> Skill { @skill_at[bit] }
 
 // Moves each of the skills to its bit.
-pub fn Layout.mask(self, set: SkillSet) -> u64 { moved(set, @bit_of) }
+pub fn Layout.mask(self, set: SkillSet) -> u64 {
+  var mask: u64 = 0, left = set
+  while left != 0 {
+    mask |= only(@bit_of[masks.first_set_bit(left)])
+    left = masks.clear_first_set_bit(left)
+  }
+
+  mask
+}
 
 // Moves each of the bits back to its skill.
-pub fn Layout.set(self, mask: u64) -> SkillSet { moved(mask, @skill_at) }
+pub fn Layout.set(self, mask: u64) -> SkillSet {
+  skills.set_where(skill => has(mask, @bit_of[skill]))
+}
 
 // Returns the same implications, between bits in place of skills.
 pub fn Layout.arrange(self, implications: Implications) -> Implications {
@@ -52,16 +63,6 @@ pub fn Layout.arrange(self, implications: Implications) -> Implications {
     below: arrays.map(@skill_at, skill => @mask(implications.below[skill])),
     above: arrays.map(@skill_at, skill => @mask(implications.above[skill])),
   }
-}
-
-fn moved(bits: u64, places: [Skill; max_skills]) -> u64 {
-  var done: u64 = 0, left = bits
-  while left != 0 {
-    done |= only(places[masks.first_set_bit(left)])
-    left = masks.clear_first_set_bit(left)
-  }
-
-  done
 }
 
 // Each skill carries on the longest strand that it builds on, or else starts a new one.

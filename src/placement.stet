@@ -9,16 +9,27 @@ pub data Placement { known: SkillSet, unsettled: SkillSet, ready: SkillSet }
 pub simd fn Placement.of(possibilities: Possibilities, prerequisites: [SkillSet]) -> Placement {
   require prerequisites.size <= max_skills
 
-  spec sets = possibilities.remaining()
+  // These are in terms of the tally, and the rest are in terms of the sets themselves.
+  spec counts = possibilities.tally()
   claim every skill in 0..max_skills {
+    has(result.known, skill) == (counts.having[skill] == counts.total)
+      and has(result.unsettled, skill) == (0 < counts.having[skill] < counts.total)
+      and has(result.ready, skill)
+        == (skill < prerequisites.size and counts.having[skill] == 0 and every need in 0..64 {
+          if has_bit(prerequisites[skill], need) { has_bit(result.known, need) }
+        })
+  }
+
+  spec sets = possibilities.remaining()
+  tested claim every skill in 0..max_skills {
     has(result.known, skill) == every set in sets { has(set, skill) }
   }
 
-  claim every skill in 0..max_skills {
+  tested claim every skill in 0..max_skills {
     has(result.unsettled, skill) == possibilities.is_open(skill)
   }
 
-  claim every skill in 0..max_skills {
+  tested claim every skill in 0..max_skills {
     has(result.ready, skill)
       == (skill < prerequisites.size
         and includes(result.known, prerequisites[skill])
@@ -26,7 +37,7 @@ pub simd fn Placement.of(possibilities: Possibilities, prerequisites: [SkillSet]
   }
 
   // Whichever of the remaining sets is the child's, the child isn't set a lesson that's too hard.
-  claim every skill, needs in prerequisites {
+  tested claim every skill, needs in prerequisites {
     every need in 0..max_skills {
       if has(result.ready, skill) and has(needs, need) {
         every set in sets { has(set, need) }

@@ -116,18 +116,15 @@ pub proof fn only_verdicts_matter(possibilities: Possibilities, set: SkillSet) {
 }
 
 // This is never called. It states the rule about taking back, for the prover.
-pub fn taking_back_restores(possibilities: Possibilities, verdict: Verdict) -> ProofOnly<Bool> {
+pub fn taking_back_restores(possibilities: Possibilities, verdict: Verdict) -> Possibilities {
   require possibilities.tally().is_open(verdict.skill)
-  claim result
+  claim result.tally() == possibilities.tally() and result.verdicts == possibilities.verdicts
+  claim every set: SkillSet {
+    result.remaining().has(set) == possibilities.remaining().has(set)
+  }
 
   var after = copy possibilities
   after.record(verdict)
   _ = after.take_back()
-  proof_only(
-    after.tally() == possibilities.tally()
-      and after.verdicts == possibilities.verdicts
-      and every set: SkillSet {
-        after.remaining().has(set) == possibilities.remaining().has(set)
-      }
-  )
+  after
 }

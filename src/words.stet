@@ -83,7 +83,7 @@ pub type Counter {
   having: [Int; word_bits] = [0; word_bits],
 }
   claim 0 <= @rows < 15
-  tested claim every r in 0..4 {
+  claim every r in 0..4 {
     every k in 0..row_size { @nibbles[r][k] <= @rows * 0x1111 }
   }
 
@@ -118,8 +118,20 @@ inline fn Counter.add_row(edit self, row: [u16], size: Size, pattern: Pattern) -
   // The add has no overflow check, which would take a fifth of the program's time. Counter's claims
   // say why it can't overflow.
   for k in 0..row_size {
+    invariant every r in 0..4 {
+      every lane in 0..row_size { @nibbles[r][lane] <= (@rows + Int(lane < k)) * 0x1111 }
+    }
+
     word = if pattern.matches(row[k]) & (i16(k) < i16(size)) { row[k] } else { 0 }
-    for r in 0..4 { @nibbles[r][k] +%= (word >> r) & 0x1111 }
+    for r in 0..4 {
+      invariant every other in 0..4 {
+        every lane in 0..row_size {
+          @nibbles[other][lane] <= (@rows + Int(lane < k or lane == k and other < r)) * 0x1111
+        }
+      }
+
+      @nibbles[r][k] +%= (word >> r) & 0x1111
+    }
   }
 
   @rows += 1
