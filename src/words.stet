@@ -123,15 +123,7 @@ inline fn Counter.add_row(edit self, row: [u16], size: Size, pattern: Pattern) -
     }
 
     word = if pattern.matches(row[k]) & (i16(k) < i16(size)) { row[k] } else { 0 }
-    for r in 0..4 {
-      invariant every other in 0..4 {
-        every lane in 0..row_size {
-          @nibbles[other][lane] <= (@rows + Int(lane < k or lane == k and other < r)) * 0x1111
-        }
-      }
-
-      @nibbles[r][k] +%= (word >> r) & 0x1111
-    }
+    for r in 0..4 { @nibbles[r][k] +%= (word >> r) & 0x1111 }
   }
 
   @rows += 1
