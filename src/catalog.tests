@@ -1,6 +1,9 @@
 import sim
 import ./consistent
+import ./curriculum { Curriculum }
 import ./samples
+
+const arithmetic: [u8] = embed "../arithmetic.txt"
 
 test "it holds the plain list's sets, and refuses just when there are too many" (_: u8) {
   prerequisites = samples.any_prerequisites(500)
@@ -31,6 +34,12 @@ test "so is one of many pages of long runs" {
   var prerequisites = List.filled_by(27, n => if n % 3 == 0 { 0 } else { skills.only(n - 1) })
   prerequisites[25] |= skills.only(1)
   expect_plain_tallies(prerequisites, each(100_000, 200_000), [26, 0, 13, 20, 4, 7, 22, 17, 10])
+}
+
+test "so is one of the sample list" {
+  prerequisites = Curriculum.parse(arithmetic.utf8_lossy()).prerequisites
+  asked: List<skills.Skill> = List.filled_by(max_skills, n => (20 + 7 * n) % max_skills)
+  expect_plain_tallies(prerequisites, each(100, 25_000, 49_000), asked.first_items(12))
 }
 
 test "a filter that nothing passes has an empty tally" {

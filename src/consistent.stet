@@ -1,5 +1,6 @@
 // Lists every set of skills that a child could have: those that hold the prerequisites of each
-// skill that they hold.
+// skill that they hold. This is the plain version. The program runs Catalog.of, which is tested
+// against it.
 import ./skills { Skill, SkillSet, has, includes, max_skills, only }
 
 pub data TooMany {}

@@ -97,7 +97,7 @@ place_class(sample[::-1], range(41), 49_440)
 chains = [f"c{c}.{n}" + (f": c{c}.{n - 1}" if n else "") for c in range(7) for n in range(4)]
 place_class(chains + [f"lone{n}" for n in range(7)], range(36), 10_000_000)
 
-# This is about the slowest to list, since each of the last 17 skills looks through 2^23 sets.
+# Hardly any set has the last 17 skills, so the catalog's words mustn't be spent on them.
 base = [f"base{n}" for n in range(23)]
 tower = [f"top{n}: " + (f"top{n - 1}" if n else ", ".join(base)) for n in range(17)]
 place_class(base + tower, [0, 12, 23, 30, 40], 2**23 + 17)

@@ -23,7 +23,7 @@ printf 'Ana\ny\nn\n' > answers
 expect_exit 0 "$PROGRAM" skills < answers
 expect_text out 'Add: Ana'
 
-# Forty unrelated skills have 2^40 sets, which would take 8 TB.
+# Forty unrelated skills have 2^40 sets, which would take 2 TB.
 seq 40 > unrelated
 expect_exit 1 "$PROGRAM" unrelated
 expect_text err 'than the limit of 10,000,000'
