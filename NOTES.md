@@ -1,6 +1,11 @@
 # Notes
 
 ## Open questions
+- **Must every set be held?** The spec says that the sets are enumerated as bit masks, each is held
+  as a word, and they're filtered, so that method is kept. It's taken to allow a 16-bit word for each
+  set, with the skills that a run of neighboring sets shares held once for the run. Counting the sets
+  without holding them, as census.stet does to plan the list, would give the same answers in a
+  fraction of the memory and with no need for a limit, but it isn't the spec's method.
 - **What is the "stated limit"?** It's taken to be a limit on the number of skill sets: ten million,
   unless `--limit` gives another. A list of skills that has more is refused, since leaving some sets
   out would misplace the children who match them.

@@ -55,30 +55,47 @@ what you type, finish with Ctrl-D in place of `q`, and play it back later with t
 
 ## The limit
 
-Each set is one 64-bit word. A list with more than ten million sets is refused, which happens when
-many skills have no prerequisites between them. `--limit N` changes that number. At ten million, the
-program took 80 MB, under 0.3 s to start and under 40 ms for a verdict on the machine it was written on.
+A list with more than ten million sets is refused, which happens when many skills have no
+prerequisites between them. `--limit N` changes that number.
 
 It exits with 1 for a list that has a mistake or is over the limit, and with 2 for a wrong option or
 input that can't be read.
 
+## Speed and size
+
+The sets are bit masks in ascending order. Each has its own 16-bit word for its low bits, and a run of
+sets that share their high bits holds those once, so a set takes about two bytes. The skills that are
+asked about first get the high bits, so an early verdict keeps or drops whole runs.
+
+[test/school.py](test/school.py) places sixty children on a list with seven million sets, and says how
+to time that. On the machine it was tuned on, the whole sitting took 5 to 9 ms and 15 MB. The slowest
+that was tried had ten million sets and half of its verdicts on skills picked at random, and took a
+quarter of a second and 21 MB for sixty children.
+
 ## What's proved
 
-- When a list is accepted, the sets are exactly those that respect the prerequisites, each once, and
-  there are no more than the limit.
-- A verdict removes exactly the sets that disagree with it, and at least one is always left.
-- No skill splits the remaining sets more evenly than the one that's suggested. It's never a settled
-  skill, and there's a question as long as any skill is unsettled.
-- A child is ready for a skill exactly when every remaining set has its prerequisites and none has the
-  skill itself.
-- Taking back a verdict restores exactly the earlier sets and their counts.
+The program counts how many of the remaining sets have each skill. That counting is only tested, and
+the first two of these go by the counts.
+
+- No skill has a more even split than the one that's suggested. It's never a settled skill, and
+  there's a question as long as any skill is unsettled.
+- A child is ready for a skill exactly when the counts say that every remaining set has its
+  prerequisites and none has the skill itself.
+- Taking back a verdict restores exactly the earlier verdicts and counts, and neither giving nor
+  taking back a verdict changes the list of sets.
 - Everyone in a group is ready for its skill, and each child who is ready for something is in exactly
   one group.
 
 ## What's only tested
 
-Reading the list of skills, that a list is refused only when it's really over the limit, how ties are
-broken, that the largest group comes first, keeping the children's verdicts apart, and the commands
-and printed text that carry the proved answers. Whole quizzes are compared with a plain model, and
-test/class.py places classes with the built program, at up to ten million sets. Indexes and sums that
-aren't proved safe are checked as the program runs.
+- That the sets are exactly those that respect the prerequisites, each once, and that a list is
+  refused just when it's over the limit.
+- That the counts are those of the sets that agree with the verdicts, including counts that are
+  remembered from an earlier child, and that at least one set is always left.
+- Reading the list of skills, how ties are broken, that the largest group comes first, keeping the
+  children's verdicts apart, and the commands and printed text that carry the answers.
+
+The first two are compared with a plain listing and a plain count, which are proved, on generated
+lists and on the sample. Whole quizzes are compared with a plain model, and the scripts in test/ place
+classes with the built program, at up to ten million sets. Indexes and sums that aren't proved safe
+are checked as the program runs.
