@@ -3,7 +3,6 @@
 // The catalog is quickest if its runs are long, and if the early questions, which have the most
 // sets to go through, are about the heads of runs. So the low bits go to skills that vary freely,
 // but split the sets too unevenly to be asked about soon.
-import arrays
 import masks
 import ./census { Census }
 import ./implications { Implications }
@@ -58,11 +57,12 @@ pub fn Layout.set(self, mask: u64) -> SkillSet {
 
 // Returns the same implications, between bits in place of skills.
 pub fn Layout.arrange(self, implications: Implications) -> Implications {
-  Implications {
-    all: @mask(implications.all),
-    below: arrays.map(@skill_at, skill => @mask(implications.below[skill])),
-    above: arrays.map(@skill_at, skill => @mask(implications.above[skill])),
+  var below = [u64(0); max_skills], above = [u64(0); max_skills]
+  for bit, skill in @skill_at {
+    (below[bit], above[bit]) = (@mask(implications.below[skill]), @mask(implications.above[skill]))
   }
+
+  Implications { all: @mask(implications.all), below, above }
 }
 
 // Each skill carries on the longest strand that it builds on, or else starts a new one.

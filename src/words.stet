@@ -1,6 +1,5 @@
 // Filters runs of 16-bit words, a row of 32 at a time, and counts how many of those that match have
 // each bit.
-import arrays
 import masks
 
 pub const word_bits = 16
@@ -60,7 +59,8 @@ pub simd fn Summary.of(words: [u16]) -> Summary {
     _ = counter.add_row(row, listed.size, Pattern {})
   }
 
-  having = arrays.map(counter.totals(), count => u32(count))
+  var having = [u32(0); word_bits]
+  for bit, count in counter.totals() { having[bit] = u32(count) }
   Summary { size: u32(words.size), having, in_all, in_any, sections }
 }
 
