@@ -6,13 +6,16 @@
 import masks
 import ./census { Census }
 import ./implications { Implications }
-import ./skills { Skill, SkillSet, has, max_skills, only }
+import ./skills { Skill, SkillSet, fits, has, max_skills, only }
 
 // A strand is only worth its bits in the words if each makes the runs this many times as long.
 const worthwhile_growth = 1.3
 
-pub type Layout { skill_at: [Skill; max_skills], bit_of: [Skill; max_skills] }
-  where every skill, bit in bit_of { skill_at[bit] == skill }
+// The proofs need only that each skill has a bit of its own, which is checked as a layout is made.
+pub type Layout {
+  pub readonly skill_at: [Skill; max_skills],
+  pub readonly bit_of: [Skill; max_skills],
+} where every n in 0..max_skills { skill_at[bit_of[n]] == n and bit_of[skill_at[n]] == n }
 
 // The `skills` build on one another. The best question among them has `split` sets on its smaller
 // side, and each of them multiplies the number of sets by `growth`, on average.
@@ -37,12 +40,17 @@ pub fn Layout.choose(implications: Implications, edit census: Census) -> Layout 
   Layout { skill_at, bit_of }
 }
 
-pub fn Layout.skill(self, bit: Skill) -> Skill { @skill_at[bit] }
-
 // Moves each of the skills to its bit.
 pub fn Layout.mask(self, set: SkillSet) -> u64 {
+  claim fits(result) and every bit in 0..max_skills { has(result, bit) == has(set, @skill_at[bit]) }
+
   var mask: u64 = 0, left = set
   while left != 0 {
+    invariant fits(mask) and left & ~set == 0
+    invariant every bit in 0..max_skills {
+      has(mask, bit) == (has(set, @skill_at[bit]) and not has(left, @skill_at[bit]))
+    }
+
     mask |= only(@bit_of[masks.first_set_bit(left)])
     left = masks.clear_first_set_bit(left)
   }
@@ -52,6 +60,9 @@ pub fn Layout.mask(self, set: SkillSet) -> u64 {
 
 // Moves each of the bits back to its skill.
 pub fn Layout.set(self, mask: u64) -> SkillSet {
+  claim fits(result)
+  claim every skill in 0..max_skills { has(result, skill) == has(mask, @bit_of[skill]) }
+
   skills.set_where(skill => has(mask, @bit_of[skill]))
 }
 

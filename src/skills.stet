@@ -9,6 +9,9 @@ pub type SkillSet = u64
 
 pub inline fn has(set: SkillSet, skill: Skill) -> Bool { (set >> skill) & 1 == 1 }
 
+// The set has no bits beyond those of the skills.
+pub spec fn fits(set: SkillSet) -> Bool { set < 1 << max_skills }
+
 pub inline fn only(skill: Skill) -> SkillSet {
   claim every other in 0..max_skills { has(result, other) == (other == skill) }
 
@@ -25,6 +28,7 @@ pub inline fn includes(set: SkillSet, part: SkillSet) -> Bool {
 
 pub inline fn set_where(is_member: fn(Skill) -> Bool) -> SkillSet {
   claim every skill in 0..max_skills { has(result, skill) == is_member(skill) }
+  claim fits(result)
 
   var set: SkillSet = 0
   for skill in 0..max_skills {
@@ -44,6 +48,11 @@ pub fn members(set: SkillSet) -> List<Skill> {
   }
 
   found
+}
+
+pub proof fn same_skills(a: SkillSet, b: SkillSet) {
+  require fits(a), fits(b), every skill in 0..max_skills { has(a, skill) == has(b, skill) }
+  claim a == b by bits
 }
 
 expect members(only(0) | only(39)) == [0, 39]
