@@ -96,7 +96,7 @@ pub fn Catalog.of(prerequisites: [SkillSet], limit: Int) -> Catalog {
   if total > limit { fail TooMany {} }
 
   layout = Layout.choose(by_skill, edit census)
-  implications = layout.arrange(by_skill)
+  implications = by_skill.arranged(layout)
   low = implications.all & 0xffff
   run_count = census.count(layout.set(implications.all & ~low))
   var runs = List<Run>(), heads = List<u32>(), summaries = List<Summary>()

@@ -66,16 +66,6 @@ pub fn Layout.set(self, mask: u64) -> SkillSet {
   skills.set_where(skill => has(mask, @bit_of[skill]))
 }
 
-// Returns the same implications, between bits in place of skills.
-pub fn Layout.arrange(self, implications: Implications) -> Implications {
-  var below = [u64(0); max_skills], above = [u64(0); max_skills]
-  for bit, skill in @skill_at {
-    (below[bit], above[bit]) = (@mask(implications.below[skill]), @mask(implications.above[skill]))
-  }
-
-  Implications { all: @mask(implications.all), below, above }
-}
-
 // Each skill carries on the longest strand that it builds on, or else starts a new one.
 fn strands_of(implications: Implications) -> List<SkillSet> {
   var strands = List<SkillSet>()
