@@ -7,10 +7,11 @@ part proofs/counting
 import masks
 import ./census { Census }
 import ./consistent { TooMany }
-import ./implications { Implications, Settled }
+import ./implications { Implications }
 import ./layout { Layout }
 import ./skills { Skill, SkillSet, fits, has, max_skills }
 import ./tally { Tally, count_having }
+import ./ways { Settled, Ways }
 import ./words { Counter, Pattern, Summary, row_size, word_bits }
 
 const head_bits = max_skills - word_bits
@@ -107,7 +108,7 @@ pub fn Catalog.of(prerequisites: [SkillSet], limit: Int) -> Catalog {
   // copied from an earlier one.
   var all_words = List.filled(total + row_size, u16(0)), end: Size = 0
   var first_runs = Map<Settled, Run>()
-  implications.each_way(implications.all & ~low, Settled {}, head => {
+  for head in Ways.new(implications, implications.all & ~low, Settled {}) {
     given = Settled { known: head.known & low, lacked: head.lacked & low }
     start = end
     heads.push(u32(head.known >> word_bits))
@@ -116,17 +117,17 @@ pub fn Catalog.of(prerequisites: [SkillSet], limit: Int) -> Catalog {
       all_words.copy_items(first.start, start, end - start)
       runs.push(Run { ..first, start })
     } else {
-      implications.each_way(low, given, way => {
+      for way in Ways.new(implications, low, given) {
         all_words[end] = u16(way.known & low)
         end += 1
-      })
+      }
 
       run = Run { start, summary: u32(summaries.size) }
       summaries.push(Summary.of(all_words[start..end]))
       first_runs[given] = run
       runs.push(run)
     }
-  })
+  }
 
   pages = pages_of(heads)
   Catalog { layout, words: all_words, runs, heads, pages, summaries }

@@ -45,9 +45,6 @@ pub spec fn Implications.allows(self, set: SkillSet) -> Bool {
   }
 }
 
-// The skills that are settled so far, on the way to a whole set.
-pub data Settled { known: SkillSet = 0, lacked: SkillSet = 0 }
-
 pub fn Implications.of(prerequisites: [SkillSet]) -> Implications {
   require prerequisites.size <= max_skills
   require every skill, needs in prerequisites { needs < only(skill) }
@@ -128,30 +125,4 @@ pub fn Implications.arranged(self, layout: Layout) -> Implications {
   }
 
   by_bit
-}
-
-// Visits each consistent way to settle the skills in `part`, given those that are settled already,
-// in ascending order. A skill that's still open can go either way, so there are no dead ends.
-pub inline fn Implications.each_way<E>(
-  self,
-  part: SkillSet,
-  given: Settled,
-  visit: fn(Settled) fails E,
-) {
-  var put_off = [Settled {}; max_skills], depth = 0, way = given
-  loop {
-    open = part & ~(way.known | way.lacked)
-    if open != 0 {
-      skill = open.bit_width() - 1
-      put_off[depth] = Settled { ..way, known: way.known | @below[skill] }
-      depth += 1
-      way.lacked |= @above[skill]
-      continue
-    }
-
-    visit(way)
-    if depth == 0 { return }
-    depth -= 1
-    way = copy put_off[depth]
-  }
 }
