@@ -2,16 +2,16 @@
 //
 // The sets are bit masks in ascending order, so long runs of them differ only in their low 16 bits.
 // Each set has its own word for those, and the high bits are held once, as the head of the run.
-part proofs/counting
+part proofs/counting, proofs/listing
 
 import masks
 import ./census { Census }
-import ./consistent { TooMany }
+import ./consistent { TooMany, lists_consistent }
 import ./implications { Implications }
 import ./layout { Layout }
 import ./skills { Skill, SkillSet, fits, has, max_skills }
 import ./tally { Tally, count_having }
-import ./ways { Settled, Ways }
+import ./ways { Settled, Ways, all_ways }
 import ./words { Counter, Pattern, Summary, row_size, word_bits }
 
 const head_bits = max_skills - word_bits
@@ -87,9 +87,7 @@ spec fn Page.bounds(self, head: u32) -> Bool { @in_all & ~head == 0 and head & ~
 pub fn Catalog.of(prerequisites: [SkillSet], limit: Int) -> Catalog {
   require prerequisites.size <= max_skills, limit >= 1
   require every skill, needs in prerequisites { needs < skills.only(skill) }
-  tested claim if succeeds {
-    result.sets().sorted() == consistent.all_sets(prerequisites, limit)
-  }
+  claim if succeeds { lists_consistent(result.sets(), prerequisites) }
 
   by_skill = Implications.of(prerequisites)
   var census = Census.new(by_skill)
@@ -108,20 +106,32 @@ pub fn Catalog.of(prerequisites: [SkillSet], limit: Int) -> Catalog {
   // copied from an earlier one.
   var all_words = List.filled(total + row_size, u16(0)), end: Size = 0
   var first_runs = Map<Settled, Run>()
+  spec head_ways = all_ways(implications, implications.all & ~low, Settled {})
   for head in Ways.new(implications, implications.all & ~low, Settled {}) {
-    given = Settled { known: head.known & low, lacked: head.lacked & low }
+    invariant heads.size == runs.size <= head_ways.size and end <= all_words.size
+    invariant _rest.remaining() == head_ways[runs.size..]
+    invariant every run in runs { is_stored(run, summaries, all_words[..end]) }
+    invariant are_runs_of(implications, head_ways, heads, runs, summaries)
+    invariant every given, run in first_runs {
+      is_stored(run, summaries, all_words[..end])
+        and summaries[run.summary].words == words_for(implications, given)
+    }
+
+    prove head == head_ways[runs.size]
+    spec earlier = all_words[..end]
+    given = head.within(low)
     start = end
     heads.push(u32(head.known >> word_bits))
     if first_runs.get(given) is some(first) {
       end += summaries[first.summary].size
       all_words.copy_items(first.start, start, end - start)
+      prove all_words[..start] == earlier
+      prove all_words[start..end] == summaries[first.summary].words
       runs.push(Run { ..first, start })
     } else {
-      for way in Ways.new(implications, low, given) {
-        all_words[end] = u16(way.known & low)
-        end += 1
-      }
-
+      end += write_words(edit all_words[start..], implications, given)
+      prove all_words[..start] == earlier
+      prove all_words[start..end] == words_for(implications, given)
       run = Run { start, summary: u32(summaries.size) }
       summaries.push(Summary.of(all_words[start..end]))
       first_runs[given] = run
@@ -130,7 +140,31 @@ pub fn Catalog.of(prerequisites: [SkillSet], limit: Int) -> Catalog {
   }
 
   pages = pages_of(heads)
-  Catalog { layout, words: all_words, runs, heads, pages, summaries }
+  prove every run in runs { is_stored(run, summaries, all_words) }
+  catalog = Catalog { layout, words: all_words, runs, heads, pages, summaries }
+  prove every set: SkillSet { catalog.sets().count_of(set) == Int(by_skill.allows(set)) } by {
+    holds_each_set_once(catalog, by_skill, implications, set)
+  }
+
+  catalog
+}
+
+// Writes a run at the start of `out`, and returns its size.
+fn write_words(edit out: [u16], implications: Implications, given: Settled) -> Size {
+  claim result <= out.size and out[..result] == words_for(implications, given)
+
+  low = implications.all & 0xffff
+  spec low_ways = all_ways(implications, low, given)
+  var size: Size = 0
+  for way in Ways.new(implications, low, given) {
+    invariant size <= low_ways.size and size <= out.size and _rest.remaining() == low_ways[size..]
+    invariant every at in 0..size { out[at] == low_ways[at].known & low }
+
+    out[size] = u16(way.known & low)
+    size += 1
+  }
+
+  size
 }
 
 fn pages_of(heads: [u32]) -> List<Page> {

@@ -14,6 +14,11 @@ pub spec fn is_consistent(set: SkillSet, prerequisites: [SkillSet]) -> Bool {
     }
 }
 
+// The list has each consistent set once, and no other.
+pub spec fn lists_consistent(sets: [SkillSet], prerequisites: [SkillSet]) -> Bool {
+  every set: SkillSet { sets.count_of(set) == Int(is_consistent(set, prerequisites)) }
+}
+
 // Takes the skills in turn. The sets so far are those of the earlier skills, and each one that has
 // the next skill's prerequisites gives one more set.
 pub fn all_sets(prerequisites: [SkillSet], limit: Int) -> List<SkillSet> {

@@ -7,6 +7,10 @@ import ./skills { Skill, SkillSet, fits, has, max_skills }
 // The skills that are settled so far, on the way to a whole set.
 pub data Settled { known: SkillSet = 0, lacked: SkillSet = 0 }
 
+pub inline fn Settled.within(self, part: SkillSet) -> Settled {
+  Settled { known: @known & part, lacked: @lacked & part }
+}
+
 // Each way, in ascending order. A skill that's still open can go either way, so there are no dead
 // ends.
 pub spec fn all_ways(implications: Implications, part: SkillSet, given: Settled) -> List<Settled> {
