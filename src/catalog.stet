@@ -5,8 +5,8 @@
 part proofs/counting, proofs/listing
 
 import masks
-import ./census { Census }
-import ./consistent { TooMany, lists_consistent }
+import ./census { Census, counts_every_set }
+import ./consistent { TooMany, lists_consistent, set_count }
 import ./implications { Implications }
 import ./layout { Layout }
 import ./skills { Skill, SkillSet, fits, has, max_skills }
@@ -88,10 +88,12 @@ pub fn Catalog.of(prerequisites: [SkillSet], limit: Int) -> Catalog {
   require prerequisites.size <= max_skills, limit >= 1
   require every skill, needs in prerequisites { needs < skills.only(skill) }
   claim if succeeds { lists_consistent(result.sets(), prerequisites) }
+  claim fails == (set_count(prerequisites) > limit)
 
   by_skill = Implications.of(prerequisites)
   var census = Census.new(by_skill)
   total = census.count(by_skill.all)
+  proof counts_every_set(by_skill, prerequisites)
   if total > limit { fail TooMany {} }
 
   layout = Layout.choose(by_skill, edit census)

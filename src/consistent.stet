@@ -19,6 +19,22 @@ pub spec fn lists_consistent(sets: [SkillSet], prerequisites: [SkillSet]) -> Boo
   every set: SkillSet { sets.count_of(set) == Int(is_consistent(set, prerequisites)) }
 }
 
+// How many consistent sets there are, by trying every combination of the skills.
+pub spec fn set_count(prerequisites: [SkillSet]) -> Int {
+  opaque
+
+  require prerequisites.size <= max_skills
+
+  count_below(prerequisites, 1 << prerequisites.size)
+}
+
+spec fn count_below(prerequisites: [SkillSet], end: Int) -> Int {
+  require 0 <= end <= 1 << max_skills
+
+  if end == 0 { return 0 }
+  count_below(prerequisites, end - 1) + Int(is_consistent(u64(end - 1), prerequisites))
+}
+
 // Takes the skills in turn. The sets so far are those of the earlier skills, and each one that has
 // the next skill's prerequisites gives one more set.
 pub fn all_sets(prerequisites: [SkillSet], limit: Int) -> List<SkillSet> {
@@ -85,6 +101,30 @@ fn add_skill(edit sets: List<SkillSet>, skill: Skill, needs: SkillSet, limit: In
     if sets.size == limit { fail TooMany {} }
     sets.push(sets[i] + bit)
   }
+}
+
+pub proof fn size_is_set_count(sets: [SkillSet], prerequisites: [SkillSet]) {
+  require prerequisites.size <= max_skills, lists_consistent(sets, prerequisites)
+  claim sets.size == set_count(prerequisites)
+
+  unfold set_count(prerequisites)
+  listed_below(sets, prerequisites, 1 << prerequisites.size)
+  prove every set in sets { set < 1 << prerequisites.size } by { count_of_positive(sets, set) }
+}
+
+proof fn listed_below(sets: [SkillSet], prerequisites: [SkillSet], end: Int) {
+  require 0 <= end <= 1 << max_skills, lists_consistent(sets, prerequisites)
+  decreases end
+  claim sets.count(set => set < end) == count_below(prerequisites, end)
+
+  if end > 0 {
+    listed_below(sets, prerequisites, end - 1)
+    one_higher(sets, u64(end - 1))
+  }
+}
+
+proof fn one_higher(sets: [SkillSet], next: SkillSet) {
+  claim sets.count(set => set < next + 1) == sets.count(set => set < next) + sets.count_of(next)
 }
 
 proof fn one_more_skill(set: SkillSet, prerequisites: [SkillSet], skill: Skill) {

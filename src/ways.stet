@@ -27,15 +27,15 @@ pub spec fn all_ways(implications: Implications, part: SkillSet, given: Settled)
     + all_ways(implications, part, given.knowing(implications, skill))
 }
 
-inline fn Settled.open(self, implications: Implications, part: SkillSet) -> SkillSet {
+pub inline fn Settled.open(self, implications: Implications, part: SkillSet) -> SkillSet {
   part & implications.all & ~(@known | @lacked)
 }
 
-inline fn Settled.knowing(self, implications: Implications, skill: Skill) -> Settled {
+pub inline fn Settled.knowing(self, implications: Implications, skill: Skill) -> Settled {
   Settled { ..self, known: @known | implications.below[skill] }
 }
 
-inline fn Settled.lacking(self, implications: Implications, skill: Skill) -> Settled {
+pub inline fn Settled.lacking(self, implications: Implications, skill: Skill) -> Settled {
   Settled { ..self, lacked: @lacked | implications.above[skill] }
 }
 

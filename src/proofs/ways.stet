@@ -7,7 +7,7 @@ spec fn ways_from(implications: Implications, part: SkillSet, put_off: [Settled]
   all_ways(implications, part, put_off[last]) + ways_from(implications, part, put_off[..last])
 }
 
-proof fn fewer_open(implications: Implications, part: SkillSet, given: Settled, skill: Skill) {
+pub proof fn fewer_open(implications: Implications, part: SkillSet, given: Settled, skill: Skill) {
   require has(given.open(implications, part), skill)
 
   spec open = given.open(implications, part)
