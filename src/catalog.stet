@@ -23,6 +23,10 @@ pub data Filter { asked: SkillSet = 0, known: SkillSet = 0 }
 
 pub fn Filter.allows(self, set: SkillSet) -> Bool { set & @asked == @known }
 
+pub spec fn Filter.passing(self, sets: [SkillSet]) -> List<SkillSet> {
+  sets.filter(set => @allows(set))
+}
+
 pub spec fn Filter.is_valid(self) -> Bool { @known & ~@asked == 0 and fits(@asked) }
 
 // A run's words begin at `start`. Many runs have the same `summary`, which is a position.
@@ -200,7 +204,7 @@ fn Page.of(heads: [u32]) -> Page {
 // Counts the sets that pass the filter.
 pub simd fn Catalog.tally(self, filter: Filter) -> Tally {
   require skills.includes(filter.asked, filter.known), filter.asked < 1 << max_skills
-  claim result.describes(@sets().filter(set => filter.allows(set)))
+  claim result.describes(filter.passing(@sets()))
 
   (all_asked, all_known) = (@layout.mask(filter.asked), @layout.mask(filter.known))
   (asked, known) = (u32(all_asked >> word_bits), u32(all_known >> word_bits))

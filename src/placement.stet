@@ -1,10 +1,21 @@
 // What the verdicts so far say about one child. It has only what's true of every set that remains,
 // so it's safe to act on even if the quiz was cut short.
-import ./possibilities { Possibilities }
+import ./possibilities { Possibilities, counts_decide, is_open }
 import ./skills { SkillSet, has, includes, max_skills }
 
 // The `unsettled` skills are those that the child may or may not know.
 pub data Placement { known: SkillSet, unsettled: SkillSet, ready: SkillSet }
+
+pub spec fn Placement.describes(self, sets: [SkillSet], prerequisites: [SkillSet]) -> Bool {
+  every skill in 0..max_skills {
+    has(@known, skill) == (every set in sets { has(set, skill) })
+      and has(@unsettled, skill) == is_open(sets, skill)
+      and has(@ready, skill)
+        == (skill < prerequisites.size
+          and includes(@known, prerequisites[skill])
+          and every set in sets { not has(set, skill) })
+  }
+}
 
 pub simd fn Placement.of(possibilities: Possibilities, prerequisites: [SkillSet]) -> Placement {
   require prerequisites.size <= max_skills
@@ -21,23 +32,10 @@ pub simd fn Placement.of(possibilities: Possibilities, prerequisites: [SkillSet]
   }
 
   spec sets = possibilities.remaining()
-  tested claim every skill in 0..max_skills {
-    has(result.known, skill) == every set in sets { has(set, skill) }
-  }
-
-  tested claim every skill in 0..max_skills {
-    has(result.unsettled, skill) == possibilities.is_open(skill)
-  }
-
-  tested claim every skill in 0..max_skills {
-    has(result.ready, skill)
-      == (skill < prerequisites.size
-        and includes(result.known, prerequisites[skill])
-        and every set in sets { not has(set, skill) })
-  }
+  claim result.describes(sets, prerequisites)
 
   // Whichever of the remaining sets is the child's, the child isn't set a lesson that's too hard.
-  tested claim every skill, needs in prerequisites {
+  claim every skill, needs in prerequisites {
     every need in 0..max_skills {
       if has(result.ready, skill) and has(needs, need) {
         every set in sets { has(set, need) }
@@ -45,6 +43,7 @@ pub simd fn Placement.of(possibilities: Possibilities, prerequisites: [SkillSet]
     }
   }
 
+  proof counts_decide(sets)
   tally = possibilities.tally()
   known = skills.set_where(skill => tally.having[skill] == tally.total)
   unsettled = skills.set_where(skill => tally.is_open(skill))

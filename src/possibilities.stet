@@ -2,6 +2,8 @@
 //
 // The catalog never changes. The verdicts are a filter on it, so taking one back only drops that
 // verdict and its tally.
+part proofs/verdicts
+
 import ./catalog { Catalog, Filter }
 import ./skills { Skill, SkillSet, has, max_skills, only }
 import ./tally { Tally, count_having }
@@ -22,53 +24,65 @@ pub type Possibilities {
   pub readonly verdicts: List<Verdict>,
 }
   claim @tallies.size == @verdicts.size + 1
-  tested claim every n, tally in @tallies {
-    tally.total > 0
-      and tally.describes(@catalog.sets().filter(set => all_allow(@verdicts[..n], set)))
+  claim every n, tally in @tallies {
+    tally.total > 0 and tally.describes(allowed(@catalog.sets(), @verdicts[..n]))
   }
-  tested claim every filter, tally in @remembered { tally == @catalog.tally(filter) }
+  claim every filter, tally in @remembered { tally.describes(filter.passing(@catalog.sets())) }
 
 pub spec fn all_allow(verdicts: [Verdict], set: SkillSet) -> Bool {
   every verdict in verdicts { verdict.allows(set) }
 }
 
+// The sets that agree with every one of the verdicts.
+pub spec fn allowed(sets: [SkillSet], verdicts: [Verdict]) -> List<SkillSet> {
+  sets.filter(set => all_allow(verdicts, set))
+}
+
 // Every set, whether or not it's been ruled out.
 pub spec fn Possibilities.all(self) -> List<SkillSet> { @catalog.sets() }
 
-pub spec fn Possibilities.remaining(self) -> List<SkillSet> {
-  @all().filter(set => all_allow(@verdicts, set))
-}
+pub spec fn Possibilities.remaining(self) -> List<SkillSet> { allowed(@all(), @verdicts) }
 
 pub fn Possibilities.new(take catalog: Catalog) -> Possibilities {
+  proved require catalog.sets().size > 0
   claim result.all() == (old catalog).sets() and result.verdicts.is_empty()
 
+  proof all_pass_at_first(catalog.sets())
   tally = catalog.tally(Filter {})
   Possibilities { catalog, remembered: Map(), tallies: [tally], verdicts: [] }
 }
 
 pub fn Possibilities.tally(self) -> Tally {
-  tested claim result.describes(@remaining())
+  claim result.total > 0 and result.describes(@remaining())
 
   @tallies[@verdicts.size]
 }
 
 // The question comes from the tally, so this ties it to the sets themselves.
 pub fn Possibilities.question(self) -> Skill? {
-  tested claim (result is none) == every skill in 0..max_skills { not @is_open(skill) }
-  tested claim if result is some(best) {
-    @is_open(best) and every skill in 0..max_skills { @imbalance(best) <= @imbalance(skill) }
-  }
+  claim (result is none) == every skill in 0..max_skills { not is_open(@remaining(), skill) }
+  claim if result is some(best) { is_best_question(@remaining(), best) }
 
+  proof counts_decide(@remaining())
   @tally().best_question()
 }
 
-pub spec fn Possibilities.is_open(self, skill: Skill) -> Bool {
-  0 < count_having(@remaining(), skill) < @remaining().size
+// Some of the sets have the skill, and some don't.
+pub spec fn is_open(sets: [SkillSet], skill: Skill) -> Bool {
+  (any set in sets { has(set, skill) }) and any set in sets { not has(set, skill) }
+}
+
+// No skill splits the sets more evenly, and no earlier one splits them as evenly.
+pub spec fn is_best_question(sets: [SkillSet], best: Skill) -> Bool {
+  is_open(sets, best) and every skill in 0..max_skills {
+    imbalance(sets, best) < imbalance(sets, skill)
+      or imbalance(sets, best) == imbalance(sets, skill) and best <= skill
+  }
 }
 
 // The difference between the number of sets that have the skill and the number that don't.
-pub spec fn Possibilities.imbalance(self, skill: Skill) -> Int {
-  (2 * count_having(@remaining(), skill) - @remaining().size).abs()
+pub spec fn imbalance(sets: [SkillSet], skill: Skill) -> Int {
+  (2 * count_having(sets, skill) - sets.size).abs()
 }
 
 // The skill has to be open, so a verdict always rules something out, and never everything.
@@ -76,26 +90,48 @@ pub fn Possibilities.record(edit self, verdict: Verdict) {
   require @tally().is_open(verdict.skill)
   claim @verdicts == old @verdicts + [verdict]
   claim @all() == (old self).all()
+  claim @remaining() == (old self).remaining().filter(set => verdict.allows(set))
   claim @tallies[..@verdicts.size] == old @tallies
   claim every set: SkillSet {
     @remaining().has(set) == ((old self).remaining().has(set) and verdict.allows(set))
   }
 
+  proof one_more_verdict(@all(), @verdicts, verdict)
+  proof verdict_splits(@remaining(), verdict)
   having = @tally_having(verdict.skill)
   @tallies.push(if verdict.is_known { having } else { @tally().without(having) })
   @verdicts.push(verdict)
+  prove every n in 0..@verdicts.size { @verdicts[..n] == (old @verdicts)[..n] }
 }
 
 // Counts the remaining sets that have this skill. That serves for either verdict on it.
 fn Possibilities.tally_having(edit self, skill: Skill) -> Tally {
-  var filter = Filter { asked: only(skill), known: only(skill) }
-  for verdict in @verdicts {
-    filter.asked |= only(verdict.skill)
-    filter.known |= if verdict.is_known { only(verdict.skill) } else { 0 }
-  }
+  proved require count_having(@remaining(), skill) > 0
+  claim result.describes((old self).remaining().filter(set => has(set, skill)))
+  claim @all() == (old self).all() and @tallies == old @tallies and @verdicts == old @verdicts
 
+  filter = filter_for(@verdicts, skill)
+  proof passes_those_having(@all(), @verdicts, skill, filter)
   if @tally().total < @tallies[0].total / remembered_share { return @catalog.tally(filter) }
   @remembered.get_or_insert_by(filter, () => @catalog.tally(filter))
+}
+
+// Returns a filter for the sets that agree with the verdicts and have the skill, if any does.
+fn filter_for(verdicts: [Verdict], skill: Skill) -> Filter {
+  claim stands_for(result, verdicts, skill)
+
+  var filter = Filter { asked: only(skill), known: only(skill) }
+  for at, verdict in verdicts {
+    invariant stands_for(filter, verdicts[..at], skill)
+
+    spec before = filter
+    filter.asked |= only(verdict.skill)
+    filter.known |= if verdict.is_known { only(verdict.skill) } else { 0 }
+    proof adds_a_verdict(before, filter, verdict)
+    prove verdicts[..at + 1] == verdicts[..at] + [verdict]
+  }
+
+  filter
 }
 
 // Returns the verdict that was taken back, which is the latest.
@@ -106,6 +142,7 @@ pub fn Possibilities.take_back(edit self) -> Verdict? {
 
   verdict = try @verdicts.pop()
   _ = @tallies.pop()
+  prove every n in 0..=@verdicts.size { @verdicts[..n] == (old @verdicts)[..n] }
   verdict
 }
 
@@ -119,9 +156,7 @@ pub proof fn only_verdicts_matter(possibilities: Possibilities, set: SkillSet) {
 pub fn taking_back_restores(possibilities: Possibilities, verdict: Verdict) -> Possibilities {
   require possibilities.tally().is_open(verdict.skill)
   claim result.tally() == possibilities.tally() and result.verdicts == possibilities.verdicts
-  claim every set: SkillSet {
-    result.remaining().has(set) == possibilities.remaining().has(set)
-  }
+  claim result.remaining() == possibilities.remaining()
 
   var after = copy possibilities
   after.record(verdict)

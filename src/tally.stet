@@ -114,12 +114,21 @@ pub fn Tally.best_question(self) -> Skill? {
     every skill in 0..max_skills { @most_left_by(best) <= @most_left_by(skill) }
   }
 
+  claim if result is some(best) {
+    every skill in 0..best { @most_left_by(best) < @most_left_by(skill) }
+  }
+
   var best: Skill? = none, best_split = 0
   for skill in 0..max_skills {
     invariant if best is some(chosen) {
       best_split > 0 and best_split == @total - @most_left_by(chosen)
     } else {
       best_split == 0
+    }
+
+    invariant every earlier in 0..skill { @total - @most_left_by(earlier) <= best_split }
+    invariant if best is some(chosen) {
+      every earlier in 0..chosen { @total - @most_left_by(earlier) < best_split }
     }
 
     smaller_side = min(@having[skill], @total - @having[skill])
