@@ -1,9 +1,10 @@
 // The whole class. One pupil at a time is called up, and has the use of the one catalog of sets.
 import unicode
 import ./catalog { Catalog }
+import ./consistent { lists_consistent }
 import ./curriculum { Curriculum }
 import ./placement { Placement }
-import ./possibilities { Possibilities, Verdict }
+import ./possibilities { Possibilities, Verdict, allowed }
 
 pub data Pupil { name: Text, verdicts: List<Verdict>, placement: Placement }
 
@@ -16,8 +17,68 @@ pub type Classroom {
   pub readonly current: Int? = none,
   positions: Map<Text, Int> = Map(),
 }
+  claim lists_consistent(@possibilities.all(), @curriculum.prerequisites)
+  claim if @current is some(at) {
+    0 <= at < @pupils.size and @possibilities.verdicts == @pupils[at].verdicts
+  } else {
+    @possibilities.verdicts.is_empty()
+  }
+  // Each pupil is placed by their own verdicts, as they stand now, and by nothing else.
+  claim every pupil in @pupils {
+    pupil.placement.describes(
+      allowed(@possibilities.all(), pupil.verdicts),
+      @curriculum.prerequisites,
+    )
+  }
+  // Each name leads to its own pupil, so no two have the same name.
+  claim every at, pupil in @pupils { @positions.get(unicode.name_key(pupil.name)) == at }
+  claim every key, at in @positions {
+    0 <= at < @pupils.size and unicode.name_key(@pupils[at].name) == key
+  }
+  claim every method {
+    @possibilities.all() == (old @possibilities).all() and @curriculum == old @curriculum
+  }
+  claim every method { keeps_the_others(old self, self) }
+
+// Every pupil but the one who was called up is still there, just as before.
+pub spec fn keeps_the_others(before: Classroom, after: Classroom) -> Bool {
+  every at, pupil in before.pupils { at == before.current or after.pupils.has(pupil) }
+}
+
+// The same pupil is called up and has these verdicts, and nobody else has changed.
+pub spec fn changes_verdicts(before: Classroom, after: Classroom, verdicts: [Verdict]) -> Bool {
+  after.current == before.current
+    and after.possibilities.verdicts == verdicts
+    and after.pupils.size == before.pupils.size
+    and every at, pupil in before.pupils {
+      if at == before.current {
+        after.pupils[at].name == pupil.name
+      } else {
+        after.pupils[at] == pupil
+      }
+    }
+}
+
+// The pupil of that name is called up, and only joins the class if there was none.
+pub spec fn calls_up(before: Classroom, after: Classroom, name: Str) -> Bool {
+  key = unicode.name_key(name)
+  after.current is some(at)
+    and unicode.name_key(after.pupils[at].name) == key
+    and if any pupil in before.pupils { unicode.name_key(pupil.name) == key } {
+      after.pupils == before.pupils
+    } else {
+      at == before.pupils.size
+        and after.pupils == before.pupils + [after.pupils[at]]
+        and after.pupils[at].name == name
+        and after.pupils[at].verdicts.is_empty()
+    }
+}
 
 pub fn Classroom.new(take curriculum: Curriculum, take catalog: Catalog) -> Classroom {
+  proved require lists_consistent(catalog.sets(), curriculum.prerequisites)
+  claim result.curriculum == old curriculum and result.pupils.is_empty()
+
+  prove catalog.sets().count_of(0) == 1
   Classroom { curriculum, possibilities: Possibilities.new(catalog) }
 }
 
@@ -25,36 +86,53 @@ pub fn Classroom.current_pupil(self) -> read Pupil? { @pupils[try @current] }
 
 // A new name joins the class, and one that's already there carries on from its verdicts.
 pub fn Classroom.call_up(edit self, name: Str) {
-  while @possibilities.take_back() is not none {}
+  claim calls_up(old self, self, name)
+
+  while @possibilities.take_back() is not none {
+    invariant @possibilities.all() == (old @possibilities).all()
+  }
 
   position = @positions.get_or_insert(unicode.name_key(name), @pupils.size)
   @current = position
   if position < @pupils.size {
-    for verdict in @pupils[position].verdicts { @possibilities.record(verdict) }
+    for at, verdict in @pupils[position].verdicts {
+      invariant @possibilities.all() == (old @possibilities).all()
+      invariant @possibilities.verdicts == @pupils[position].verdicts[..at]
+
+      @possibilities.record(verdict)
+    }
   } else {
-    @pupils.push(Pupil { name, verdicts: [], placement: @placement() })
+    placement = Placement.of(@possibilities, @curriculum.prerequisites)
+    @pupils.push(Pupil { name, verdicts: [], placement })
   }
 }
 
 pub fn Classroom.record(edit self, verdict: Verdict) {
+  claim changes_verdicts(old self, self, old @possibilities.verdicts + [verdict])
+
   position = @position()
   @possibilities.record(verdict)
   @pupils[position].verdicts.push(verdict)
-  @pupils[position].placement = @placement()
+  @pupils[position].placement = Placement.of(@possibilities, @curriculum.prerequisites)
 }
 
 // Returns none if the current pupil has no verdicts.
 pub fn Classroom.take_back(edit self) -> Verdict? {
+  spec given = old @possibilities.verdicts
+  claim result == given.last() and changes_verdicts(old self, self, given[..max(given.size - 1, 0)])
+  claim if result is none { @pupils == old @pupils }
+
+  position = try @current
   verdict = try @possibilities.take_back()
-  position = @position()
   _ = @pupils[position].verdicts.pop()
-  @pupils[position].placement = @placement()
+  @pupils[position].placement = Placement.of(@possibilities, @curriculum.prerequisites)
   verdict
 }
 
 // This is for a name that was mistyped, so the pupil mustn't have any verdicts to lose.
 pub fn Classroom.remove_current_pupil(edit self) {
   require @possibilities.verdicts.is_empty()
+  claim old @current is some(at) and @pupils == (old @pupils).without(at) and @current is none
 
   removed = @current.take() else panic("nobody is called up")
   _ = @pupils.remove(removed)
@@ -65,7 +143,3 @@ pub fn Classroom.remove_current_pupil(edit self) {
 }
 
 fn Classroom.position(self) -> Int { @current else panic("nobody is called up") }
-
-fn Classroom.placement(self) -> Placement {
-  Placement.of(@possibilities, @curriculum.prerequisites)
-}
