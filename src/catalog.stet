@@ -69,7 +69,7 @@ spec fn run_masks(head: u32, words: [u16]) -> List<u64> {
 }
 
 spec fn Catalog.words_of(self, run: Run) -> [u16] {
-  require is_stored(run, @summaries, @words)
+  require run.summary < @summaries.size, run.start + @summaries[run.summary].size <= @words.size
 
   @words[run.start..run.start + @summaries[run.summary].size]
 }
