@@ -1,14 +1,63 @@
 // The conversation with the teacher. It takes her commands and returns text, and uses no ports.
-import ./classroom { Classroom }
+import ./classroom { Classroom, calls_up, changes_verdicts, keeps_the_others }
 import ./command { Command }
-import ./possibilities { Verdict }
+import ./possibilities { Verdict, is_best_question, is_open }
 import ./report
-import ./skills { Skill }
+import ./skills { Skill, SkillSet, max_skills }
+import ./tally { count_having }
 
 const no_question = "No question is waiting. Type a name, or u to undo a verdict.\n"
 
 // `question` is the one that's waiting for a verdict. It's none between pupils.
 pub type Quiz { classroom: Classroom, question: Skill? = none, pub readonly is_over: Bool = false }
+  claim if @question is some(skill) {
+    @classroom.current is not none and is_best_question(@remaining(), skill)
+  }
+  claim every method { keeps_the_others(old @classroom, @classroom) }
+
+// The sets that agree with the verdicts on the pupil who is called up.
+spec fn Quiz.remaining(self) -> List<SkillSet> { @classroom.possibilities.remaining() }
+
+spec fn Quiz.verdicts(self) -> [Verdict] { @classroom.possibilities.verdicts }
+
+// There's a question, unless every skill is settled.
+spec fn Quiz.asks_on(self) -> Bool {
+  (@question is none) == every skill in 0..max_skills { not is_open(@remaining(), skill) }
+}
+
+spec fn Quiz.has_recorded(self, before: Quiz, verdict: Verdict) -> Bool {
+  changes_verdicts(before.classroom, @classroom, before.verdicts() + [verdict]) and @asks_on()
+}
+
+spec fn Quiz.has_same_class(self, before: Quiz) -> Bool {
+  @classroom.pupils == before.classroom.pupils and @classroom.current == before.classroom.current
+}
+
+spec fn Quiz.is_as(self, before: Quiz) -> Bool {
+  @has_same_class(before) and @question == before.question
+}
+
+// What each command does. None has any other effect on the class or the question.
+spec fn Quiz.follows(self, before: Quiz, typed: Command) -> Bool {
+  is_asking = before.question is not none
+  given = before.verdicts()
+  match typed {
+    :verdict(is_known) if before.question is some(skill) =>
+      @has_recorded(before, Verdict { skill, is_known })
+    :verdict_on(number, is_known)
+      if is_asking
+        and 1 <= number <= before.classroom.curriculum.names.size
+        and is_open(before.remaining(), number - 1) =>
+          @has_recorded(before, Verdict { skill: number - 1, is_known })
+    :undo if given.size > 0 =>
+      changes_verdicts(before.classroom, @classroom, given[..given.size - 1]) and @asks_on()
+    :undo if before.classroom.current is some(at) =>
+      @classroom.pupils == before.classroom.pupils.without(at) and @classroom.current is none
+    :name(name) if not is_asking => calls_up(before.classroom, @classroom, name) and @asks_on()
+    :pause => @has_same_class(before) and @question is none
+    else => @is_as(before)
+  }
+}
 
 pub fn Quiz.new(take classroom: Classroom) -> Quiz { Quiz { classroom } }
 
@@ -19,15 +68,29 @@ pub fn Quiz.greeting(self) -> Text {
 }
 
 pub fn Quiz.prompt(self) -> Text {
+  claim if @question is some(skill) {
+    result == question_text(
+      @pupil_name(),
+      @skill_name(skill),
+      count_having(@remaining(), skill),
+      @remaining().size,
+    )
+  }
+
   skill = @question else return "\nName of the next pupil? (q to finish)\n"
   tally = @classroom.possibilities.tally()
-  (having, total) = (tally.having[skill].with_commas(), tally.total.with_commas())
-  (pupil, name) = (@pupil_name(), @skill_name(skill))
-  "Does {pupil} know \"{name}\"? (y/n; {having} of {total} possibilities have it)\n"
+  question_text(@pupil_name(), @skill_name(skill), tally.having[skill], tally.total)
+}
+
+fn question_text(pupil: Str, skill: Str, having: Size, total: Size) -> Text {
+  split = "{having.with_commas()} of {total.with_commas()} possibilities have it"
+  "Does {pupil} know \"{skill}\"? (y/n; {split})\n"
 }
 
 // Returns the reply, which comes before the next prompt.
 pub fn Quiz.handle(edit self, typed: Command) -> Text {
+  claim @follows(old self, typed)
+
   match typed {
     :verdict(is_known) => @answer(is_known)
     :verdict_on(number, is_known) => @answer_on(number, is_known)
@@ -49,31 +112,39 @@ pub fn Quiz.report(self) -> Text {
   "\n" + report.of_class(@classroom.curriculum, @classroom.pupils)
 }
 
-fn Quiz.choose_question(edit self) { @question = @classroom.possibilities.question() }
-
 fn Quiz.record(edit self, verdict: Verdict) {
+  proved require @question is not none
+  claim @has_recorded(old self, verdict)
+
   @classroom.record(verdict)
-  @choose_question()
+  @question = @classroom.possibilities.question()
 }
 
 fn Quiz.call_up(edit self, name: Str) -> Text {
+  claim @follows(old self, :name(name))
+
   if @question is not none { return "Please answer y or n, or type ? for help.\n" }
 
   class_size = @classroom.pupils.size
   @classroom.call_up(name)
-  @choose_question()
+  @question = @classroom.possibilities.question()
   if @classroom.pupils.size > class_size { return "" }
   "Going back to {@pupil_name()}. Another child of that name needs a fuller one.\n"
     + @result_if_any()
 }
 
 fn Quiz.answer(edit self, is_known: Bool) -> Text {
+  claim @follows(old self, :verdict(is_known))
+
   skill = @question else return no_question
   @record(Verdict { skill, is_known })
   @result_if_any()
 }
 
 fn Quiz.answer_on(edit self, number: u64, is_known: Bool) -> Text {
+  claim @follows(old self, :verdict_on(number, is_known))
+
+  proof possibilities.counts_decide(@remaining())
   if @question is none { return no_question }
   if not 1 <= number <= u64(@classroom.curriculum.names.size) {
     return "There's no skill {number}. Type l to list them.\n"
@@ -92,6 +163,8 @@ fn Quiz.answer_on(edit self, number: u64, is_known: Bool) -> Text {
 
 // A pupil stays called up after the last question, so that its verdict can be taken back too.
 fn Quiz.undo(edit self) -> Text {
+  claim @follows(old self, :undo)
+
   if @classroom.current is none { return "There's nothing to take back.\n" }
 
   name = copy @pupil_name()
@@ -101,7 +174,7 @@ fn Quiz.undo(edit self) -> Text {
     return "{name} had no verdicts, so the name is taken back.\n"
   }
 
-  @choose_question()
+  @question = @classroom.possibilities.question()
   "Taken back: {@in_words(verdict)}.\n"
 }
 
