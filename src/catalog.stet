@@ -90,7 +90,7 @@ spec fn Page.bounds(self, head: u32) -> Bool { @in_all & ~head == 0 and head & ~
 
 pub fn Catalog.of(prerequisites: [SkillSet], limit: Int) -> Catalog {
   require prerequisites.size <= max_skills, limit >= 1
-  require every skill, needs in prerequisites { needs < skills.only(skill) }
+  proved require every skill, needs in prerequisites { needs < skills.only(skill) }
   claim if succeeds { lists_consistent(result.sets(), prerequisites) }
   claim fails == (set_count(prerequisites) > limit)
 

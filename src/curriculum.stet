@@ -2,11 +2,12 @@
 //
 //     Add with carrying: Add within 20, Place value
 import unicode
-import ./skills { Skill, SkillSet, max_skills }
+import ./skills { Skill, SkillSet, has, max_skills, only }
 
 // Skills are numbered so that each one comes after its prerequisites.
 pub type Curriculum { pub readonly names: List<Text>, pub readonly prerequisites: List<SkillSet> }
   where names.size == prerequisites.size <= max_skills
+  claim every skill, needs in @prerequisites { needs < only(skill) }
 
 pub type Mistake =
   | no_skills
@@ -38,24 +39,34 @@ pub fn Curriculum.parse(text: Str) -> Curriculum {
   entries = read_entries(text)
   needs = entries.map(entry => entry.needs.map(name => position_of(entries, name, entry.line)))
   order = teaching_order(entries, needs)
+  proof permutation_size(order, range_list(0, entries.size))
+  names = order.map(position => entries[position].name)
+  Curriculum { names, prerequisites: prerequisites_in(order, needs) }
+}
+
+// Numbers the entries by their place in the `order`.
+fn prerequisites_in(order: [Int], needs: [List<Int>]) -> List<SkillSet> {
+  require order.size <= max_skills
+  proved require is_teaching_order(order, needs) and order.all_distinct(it => it)
+  claim result.size == order.size and every skill, set in result { set < only(skill) }
+  claim every skill, set in result {
+    every other, position in order { has(set, other) == needs[order[skill]].has(position) }
+  }
 
   var prerequisites = List<SkillSet>()
-  for position in order {
-    var set: SkillSet = 0
-    for skill, other in order {
-      if needs[position].has(other) { set |= skills.only(skill) }
-    }
-
+  for skill, position in order {
+    set = skills.set_where(other => other < order.size and needs[position].has(order[other]))
+    proof skills.is_below_by_skill(set, skill)
     prerequisites.push(set)
   }
 
-  Curriculum { names: order.map(position => entries[position].name), prerequisites }
+  prerequisites
 }
 
 pub fn Curriculum.names_of(self, set: SkillSet) -> Text {
   var text = ""
   for skill, name in @names {
-    if not skills.has(set, skill) { continue }
+    if not has(set, skill) { continue }
     if not text.is_empty() { text.add(", ") }
     text.add(name)
   }
@@ -106,15 +117,31 @@ fn position_of(entries: [Entry], name: Str, line: Int) -> Int {
 // Returns the entries' positions, with each one after those that it needs. A file that's already in
 // such an order keeps it.
 fn teaching_order(entries: [Entry], needs: [List<Int>]) -> List<Int> {
+  claim if succeeds { is_permutation(result, range_list(0, entries.size)) }
+  claim if succeeds {
+    is_teaching_order(result, needs) and result.all_distinct(it => it)
+  }
+
   var order = List<Int>(), waiting = List.filled_by(entries.size, position => position)
+  prove waiting == range_list(0, entries.size)
   while not waiting.is_empty() {
+    invariant is_permutation(order + waiting, range_list(0, entries.size))
+    invariant is_teaching_order(order, needs)
+
     next = waiting.find_where(position => needs[position].all(need => order.has(need)))
       else fail Mistake.circle(find_circle(waiting, needs).map(position => entries[position].name))
 
     order.push(waiting.remove(next))
   }
 
+  proof permutation_distinct(order, range_list(0, entries.size), it => it)
   order
+}
+
+spec fn is_teaching_order(order: [Int], needs: [List<Int>]) -> Bool {
+  every at, position in order {
+    0 <= position < needs.size and every need in needs[position] { order[..at].has(need) }
+  }
 }
 
 // Each of these entries needs another of them, so following the needs has to come back to one.

@@ -55,6 +55,14 @@ pub proof fn same_skills(a: SkillSet, b: SkillSet) {
   claim a == b by bits
 }
 
+pub proof fn is_below_by_skill(set: SkillSet, count: Int) {
+  require 0 <= count <= max_skills
+  claim (set < u64(1) << count)
+    == (fits(set) and every skill in 0..max_skills {
+      if has(set, skill) { skill < count }
+    }) by bits
+}
+
 expect members(only(0) | only(39)) == [0, 39]
 expect includes(0b111, 0b101) and not includes(0b110, 0b101)
 expect set_where(skill => skill % 39 == 0) == only(0) | only(39)

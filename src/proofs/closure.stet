@@ -33,14 +33,6 @@ proof fn first_skills(all: SkillSet, count: Int) {
   claim fits(all) and every skill in 0..max_skills { has(all, skill) == (skill < count) } by bits
 }
 
-proof fn is_below_by_skill(set: SkillSet, count: Int) {
-  require 0 <= count <= max_skills
-  claim (set < u64(1) << count)
-    == (fits(set) and every skill in 0..max_skills {
-      if has(set, skill) { skill < count }
-    }) by bits
-}
-
 proof fn includes_by_skill(set: SkillSet, part: SkillSet) {
   require fits(part)
   claim skills.includes(set, part) == every skill in 0..max_skills {
@@ -65,7 +57,7 @@ proof fn closure_grows(
 
   claim is_closure(below, prerequisites, skill + 1)
 
-  is_below_by_skill(prerequisites[skill], skill)
+  skills.is_below_by_skill(prerequisites[skill], skill)
   prove is_transitive(below)
   prove every set: SkillSet {
     if is_consistent(set, prerequisites) { is_closed(set, below) }
@@ -80,12 +72,12 @@ proof fn closure_allows(implications: Implications, prerequisites: [SkillSet], s
   require every skill, needs in prerequisites { needs < only(skill) }
   claim implications.allows(set) == is_consistent(set, prerequisites)
 
-  is_below_by_skill(set, prerequisites.size)
+  skills.is_below_by_skill(set, prerequisites.size)
   if implications.allows(set) {
     prove every skill, needs in prerequisites {
       if has(set, skill) { skills.includes(set, needs) }
     } by {
-      is_below_by_skill(needs, skill)
+      skills.is_below_by_skill(needs, skill)
       includes_by_skill(set, needs)
     }
   }
