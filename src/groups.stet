@@ -1,6 +1,6 @@
 // Puts children into groups that can share a lesson.
-import ./skills { Skill, SkillSet, has }
-import ./tally { Tally }
+import ./skills { Skill, SkillSet, has, max_skills }
+import ./tally { Tally, count_having }
 
 // Everyone in a group is ready for its skill. Pupils are positions in the class.
 pub data Group { skill: Skill, pupils: List<Int> }
@@ -14,6 +14,9 @@ pub fn form(ready: [SkillSet]) -> List<Group> {
   }
 
   claim every pupil, set in ready { places(result, pupil) == Int(is_ready_for_something(set)) }
+  claim every group in result { is_ascending(group.pupils) }
+  claim result.all_distinct(group => group.skill)
+  claim every at, group in result { group.is_best_for(left_out(ready, result[..at])) }
 
   var groups = List<Group>(), waiting = copy ready
   while most_wanted(waiting) is some(skill) {
@@ -22,10 +25,44 @@ pub fn form(ready: [SkillSet]) -> List<Group> {
         or places(groups, pupil) == 1 and waiting[pupil] == 0 and is_ready_for_something(set)
     }
 
+    invariant waiting == left_out(ready, groups)
+    invariant every at, group in groups { group.is_best_for(left_out(ready, groups[..at])) }
+    invariant every group in groups {
+      is_ascending(group.pupils) and every set in waiting { not has(set, group.skill) }
+    }
+
+    invariant groups.all_distinct(group => group.skill)
+
+    spec earlier = groups
     groups.push(Group { skill, pupils: call_out(edit waiting, skill) })
+    prove every at in 0..=earlier.size { groups[..at] == earlier[..at] }
   }
 
   groups
+}
+
+// What each pupil is ready for, or nothing if one of the groups has them.
+pub spec fn left_out(ready: [SkillSet], groups: [Group]) -> List<SkillSet> {
+  range_list(0, ready.size).map(pupil => if places(groups, pupil) == 0 { ready[pupil] } else { 0 })
+}
+
+// The group has everyone who is waiting for its skill, and that's the one that most are.
+pub spec fn Group.is_best_for(self, waiting: [SkillSet]) -> Bool {
+  is_most_wanted(waiting, @skill)
+    and every pupil, set in waiting { @pupils.has(pupil) == has(set, @skill) }
+}
+
+// In a tie, it's the earliest skill.
+pub spec fn is_most_wanted(waiting: [SkillSet], best: Skill) -> Bool {
+  every skill in 0..max_skills {
+    count_having(waiting, skill) < count_having(waiting, best)
+      or count_having(waiting, skill) == count_having(waiting, best) and best <= skill
+  }
+}
+
+// They're in the order of the class, so none is there twice.
+pub spec fn is_ascending(pupils: [Int]) -> Bool {
+  every at in 1..pupils.size { pupils[at - 1] < pupils[at] }
 }
 
 // How many of the groups have this pupil.
@@ -34,22 +71,23 @@ pub spec fn places(groups: [Group], pupil: Int) -> Int {
 }
 
 pub spec fn is_ready_for_something(ready: SkillSet) -> Bool {
-  any skill in 0..skills.max_skills { has(ready, skill) }
+  any skill in 0..max_skills { has(ready, skill) }
 }
 
-// In a tie, it's the earliest skill.
 fn most_wanted(waiting: [SkillSet]) -> Skill? {
   claim if result is some(skill) {
-    any set in waiting { has(set, skill) }
+    is_most_wanted(waiting, skill) and any set in waiting { has(set, skill) }
   } else {
     every set in waiting { not is_ready_for_something(set) }
   }
 
   tally = Tally.of(waiting)
   var best: Skill? = none, most = 0
-  for skill in 0..skills.max_skills {
+  for skill in 0..max_skills {
     invariant if best is some(chosen) {
-      most > 0 and most == tally.having[chosen]
+      most > 0
+        and most == tally.having[chosen]
+        and every earlier in 0..chosen { tally.having[earlier] < most }
     } else {
       most == 0
     }
@@ -72,8 +110,12 @@ fn call_out(edit waiting: [SkillSet], skill: Skill) -> List<Int> {
     waiting[pupil] == if has(set, skill) { 0 } else { set }
   }
 
+  claim is_ascending(result)
+
   var pupils = List<Int>()
   for pupil in 0..waiting.size {
+    invariant is_ascending(pupils) and every earlier in pupils { earlier < pupil }
+
     if has(waiting[pupil], skill) {
       pupils.push(pupil)
       waiting[pupil] = 0
