@@ -29,6 +29,12 @@ test "a tally is that of the plain list, filtered" (child: Size, asked: List<ski
   expect_plain_tallies(samples.any_prerequisites(sim.one_of([100, 3000])), child, asked)
 }
 
+test "so is one of a large list" (child: Size, asked: [skills.Skill; 8]) {
+  set_time_limit(120s)
+  prerequisites = samples.any_large_prerequisites(sim.one_of([20_000, 400_000]))
+  expect_plain_tallies(prerequisites, child, asked)
+}
+
 test "so is one of many pages of long runs" {
   // These are nine strands of three, and the last of them builds on the first.
   var prerequisites = List.filled_by(27, n => if n % 3 == 0 { 0 } else { skills.only(n - 1) })
