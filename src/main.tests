@@ -1,5 +1,9 @@
 // These tests run the real main on a simulated machine.
+import sim
 import server/scenarios { CommandResult, becomes_true, run_command, start_command }
+import ./model { Child, Model, Step }
+import ./samples
+import ./skills
 
 const files = [
   ("sums", "Count\nAdd: Count\nSubtract: Count\nMultiply: Add\nDivide: Multiply, Subtract\n"),
@@ -96,97 +100,54 @@ test "the limit is exact, and a list that's over it is refused" with scenarios {
   })
 }
 
-// A model of the spec, which calls none of the program's code. A set of skills is a list of their
-// numbers, and a child's possibilities are worked out afresh from the verdicts each time.
+// Types the steps at the real main, and expects the model's questions and its whole report.
+fn expect_as_model(needs: [List<Int>], steps: [Step]) {
+  var model = Model.new(needs), input = "", questions = List<Text>()
+  for step in steps {
+    input.add(step.typed())
+    model.take_step(step)
+    if model.prompt() is some(question) { questions.push(question) }
+  }
+
+  scenarios.run(main, autostart: false, files: [("skills", model.file().bytes)], () => {
+    ran = run_command("skills", input: input)
+    report = model.report()
+    expect ran.exit_code == 0 and ran.stdout.last_bytes(report.size) == report
+    expect ran.stdout.lines().filter(line => line.starts_with("Does ")).map(line => copy line)
+      == questions
+  })
+}
+
 type FewSkills = Int where 0 <= it < 6
-type Child = ana | luis | killa
-type Step = answer(Bool) | choose(FewSkills, Bool) | undo | switch_to(Child)
 
-// A link (a, b) says that skill a needs skill b.
-type Model { links: List<(Int, Int)>, verdicts: Map<Child, List<(Int, Bool)>> }
-
-const all_skills: List<Int> = [0, 1, 2, 3, 4, 5]
-
-fn Model.needs(self, skill: Int) -> List<Int> {
-  @links.filter(link => link.0 == skill).map(link => link.1)
-}
-
-fn Model.possible(self, child: Child) -> List<List<Int>> {
-  var subsets: List<List<Int>> = [[]]
-  for skill in all_skills { subsets.append(subsets.map(subset => subset + [skill])) }
-  subsets.filter(
-    subset => @links.all(((skill, need)) => not subset.has(skill) or subset.has(need))
-      and @verdicts[child].all(((skill, is_known)) => subset.has(skill) == is_known)
-  )
-}
-
-fn having(sets: [List<Int>], skill: Int) -> Int { sets.count(set => set.has(skill)) }
-
-fn most_even(sets: [List<Int>]) -> Int? {
-  if sets.size == 1 { return none }
-  all_skills.min_by(skill => (2 * having(sets, skill) - sets.size).abs())
-}
-
-fn Model.ready(self, child: Child) -> List<Int> {
-  sets = @possible(child)
-  all_skills.filter(
-    skill => sets.all(set => not set.has(skill) and @needs(skill).all(need => set.has(need)))
-  )
-}
-
-test "the questions and what each child is ready for match the model" (
+test "a quiz on six skills matches the model" (
   pairs: List<(FewSkills, FewSkills)>,
   steps: List<Step>,
 ) with scenarios {
   links = pairs.filter(((a, b)) => a != b).map(((a, b)) => (max(a, b), min(a, b)))
-  var model = Model { links, verdicts: Map() }, child = Child.ana
-  var input = "", questions = List<Text>()
-  for step in [Step.switch_to(:ana)] + steps {
-    match step {
-      :switch_to(next) => {
-        input.add("p\n{next.name}\n")
-        child = next
-        _ = model.verdicts.get_or_insert(child, [])
-      }
-      :answer(is_known) => {
-        input.add(if is_known { "y\n" } else { "n\n" })
-        if most_even(model.possible(child)) is some(skill) {
-          model.verdicts[child].push((skill, is_known))
-        }
-      }
-      :choose(skill, is_known) => {
-        input.add("{if is_known { "y" } else { "n" }} {skill + 1}\n")
-        sets = model.possible(child)
-        if 0 < having(sets, skill) < sets.size { model.verdicts[child].push((skill, is_known)) }
-      }
-      :undo => {
-        // With no verdict to take back, it would take back the name, which quiz.tests covers.
-        if model.verdicts[child].pop() is none { continue }
-        input.add("u\n")
-      }
-    }
+  needs = List.filled_by(6, skill => links.filter(link => link.0 == skill).map(link => Int(link.1)))
 
-    sets = model.possible(child)
-    if most_even(sets) is some(skill) {
-      split = "{having(sets, skill)} of {sets.size} possibilities have it"
-      questions.push("Does {child.name} know \"{skill}\"? (y/n; {split})")
-    }
-  }
-
-  ready = model.verdicts.keys().map(each_child => model.ready(each_child))
-  ready_lines =
-    ready.filter(list => not list.is_empty()).map(list => "  Ready to learn: {numbers(list)}")
-  listed = all_skills.map(skill => "{skill}: {numbers(model.needs(skill))}\n").join("")
-  scenarios.run(main, autostart: false, files: [("skills", listed.bytes)], () => {
-    output = run_command("skills", input: input).stdout
-    (quiz, some(report)) = output.cut_text("WHAT EACH PUPIL KNOWS") else panic("no report")
-    expect lines_that_start("Does ", quiz) == questions
-    expect lines_that_start("  Ready", report) == ready_lines
+  // Most of the skills that are chosen have to be on the list.
+  on_the_list = steps.map(step => match step {
+    :choose(skill, is_known) => Step.choose(skill % 7, is_known)
+    else => step
   })
+
+  expect_as_model(needs, [Step.switch_to(:ana)] + on_the_list)
 }
 
-fn numbers(skills: [Int]) -> Text { skills.map(skill => "{skill}").join(", ") }
+type FewSteps = List<Step> where it.size <= 40
 
-fn lines_that_start(start: Str, text: Str) -> List<Text> {
-  text.lines().filter(line => line.starts_with(start)).map(line => copy line)
+test "so does a quiz on up to forty" (later: FewSteps) with scenarios {
+  set_time_limit(120s)
+  needs = samples.any_prerequisites(300).map(set => skills.members(set).map(skill => Int(skill)))
+
+  // Each child starts with enough verdicts that many are placed, and can be grouped.
+  var steps = List<Step>()
+  for child in Child.all {
+    steps.push(:switch_to(child))
+    for _ in 0..Sim.below(12) { steps.push(:answer(sim.one_of([true, false]))) }
+  }
+
+  expect_as_model(needs, steps + later)
 }
