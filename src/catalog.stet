@@ -178,9 +178,6 @@ fn pages_of(heads: [u32]) -> List<Page> {
 
   var pages = List<Page>()
   for number in 0..heads.size.ceil_div(page_size) {
-    invariant pages.size == number
-    invariant are_pages_of(pages, heads[..min(number * page_size, heads.size)])
-
     pages.push(Page.of(heads[number * page_size..].first_items(page_size)))
   }
 
@@ -191,9 +188,7 @@ fn Page.of(heads: [u32]) -> Page {
   claim every head in heads { result.bounds(head) }
 
   var page = Page { in_all: u32.max_value(), in_any: 0 }
-  for at, head in heads {
-    invariant every earlier in heads[..at] { page.bounds(earlier) }
-
+  for head in heads {
     page.in_all &= head
     page.in_any |= head
   }
@@ -276,6 +271,7 @@ simd fn Catalog.runs_that_pass(self, asked: u32, known: u32) -> List<u32> {
 
   var found = List<u32>()
   for number, page in @pages {
+    // Skipping a page loses nothing, since none of its heads can pass.
     invariant lists_passing(found, @heads, asked, known, number * page_size)
 
     prove every at in number * page_size..min((number + 1) * page_size, @heads.size) {

@@ -33,9 +33,7 @@ pub fn Census.count(edit self, part: SkillSet) -> Int {
 
   spec listed = part & @implications.all
   var count = 1, left = part & @implications.all
-  proof unfold way_count(@implications, 0)
   while left != 0 {
-    invariant @implications == old @implications and is_listed(@implications, left)
     invariant count * way_count(@implications, left) == way_count(@implications, listed)
 
     linked = @linked_to_first(left)

@@ -78,7 +78,6 @@ pub fn Classroom.new(take curriculum: Curriculum, take catalog: Catalog) -> Clas
   proved require lists_consistent(catalog.sets(), curriculum.prerequisites)
   claim result.curriculum == old curriculum and result.pupils.is_empty()
 
-  prove catalog.sets().count_of(0) == 1
   Classroom { curriculum, possibilities: Possibilities.new(catalog) }
 }
 

@@ -107,9 +107,7 @@ pub proof fn size_is_set_count(sets: [SkillSet], prerequisites: [SkillSet]) {
   require prerequisites.size <= max_skills, lists_consistent(sets, prerequisites)
   claim sets.size == set_count(prerequisites)
 
-  unfold set_count(prerequisites)
   listed_below(sets, prerequisites, 1 << prerequisites.size)
-  prove every set in sets { set < 1 << prerequisites.size } by { count_of_positive(sets, set) }
 }
 
 proof fn listed_below(sets: [SkillSet], prerequisites: [SkillSet], end: Int) {
@@ -117,14 +115,7 @@ proof fn listed_below(sets: [SkillSet], prerequisites: [SkillSet], end: Int) {
   decreases end
   claim sets.count(set => set < end) == count_below(prerequisites, end)
 
-  if end > 0 {
-    listed_below(sets, prerequisites, end - 1)
-    one_higher(sets, u64(end - 1))
-  }
-}
-
-proof fn one_higher(sets: [SkillSet], next: SkillSet) {
-  claim sets.count(set => set < next + 1) == sets.count(set => set < next) + sets.count_of(next)
+  if end > 0 { listed_below(sets, prerequisites, end - 1) }
 }
 
 proof fn one_more_skill(set: SkillSet, prerequisites: [SkillSet], skill: Skill) {

@@ -39,7 +39,6 @@ pub fn Curriculum.parse(text: Str) -> Curriculum {
   entries = read_entries(text)
   needs = entries.map(entry => entry.needs.map(name => position_of(entries, name, entry.line)))
   order = teaching_order(entries, needs)
-  proof permutation_size(order, range_list(0, entries.size))
   names = order.map(position => entries[position].name)
   Curriculum { names, prerequisites: prerequisites_in(order, needs) }
 }
@@ -123,10 +122,8 @@ fn teaching_order(entries: [Entry], needs: [List<Int>]) -> List<Int> {
   }
 
   var order = List<Int>(), waiting = List.filled_by(entries.size, position => position)
-  prove waiting == range_list(0, entries.size)
   while not waiting.is_empty() {
     invariant is_permutation(order + waiting, range_list(0, entries.size))
-    invariant is_teaching_order(order, needs)
 
     next = waiting.find_where(position => needs[position].all(need => order.has(need)))
       else fail Mistake.circle(find_circle(waiting, needs).map(position => entries[position].name))
@@ -134,7 +131,6 @@ fn teaching_order(entries: [Entry], needs: [List<Int>]) -> List<Int> {
     order.push(waiting.remove(next))
   }
 
-  proof permutation_distinct(order, range_list(0, entries.size), it => it)
   order
 }
 

@@ -27,15 +27,13 @@ pub fn form(ready: [SkillSet]) -> List<Group> {
 
     invariant waiting == left_out(ready, groups)
     invariant every at, group in groups { group.is_best_for(left_out(ready, groups[..at])) }
+
+    // Nobody is left waiting for a skill that has a group, so it can't get a second.
     invariant every group in groups {
-      is_ascending(group.pupils) and every set in waiting { not has(set, group.skill) }
+      every set in waiting { not has(set, group.skill) }
     }
 
-    invariant groups.all_distinct(group => group.skill)
-
-    spec earlier = groups
     groups.push(Group { skill, pupils: call_out(edit waiting, skill) })
-    prove every at in 0..=earlier.size { groups[..at] == earlier[..at] }
   }
 
   groups
@@ -114,8 +112,6 @@ fn call_out(edit waiting: [SkillSet], skill: Skill) -> List<Int> {
 
   var pupils = List<Int>()
   for pupil in 0..waiting.size {
-    invariant is_ascending(pupils) and every earlier in pupils { earlier < pupil }
-
     if has(waiting[pupil], skill) {
       pupils.push(pupil)
       waiting[pupil] = 0

@@ -52,6 +52,7 @@ pub fn Implications.of(prerequisites: [SkillSet]) -> Implications {
 
   var below = [SkillSet(0); max_skills]
   for skill in 0..prerequisites.size {
+    // A skill's prerequisites come before it, so they're filled in by now.
     invariant is_closure(below, prerequisites, skill)
 
     spec before = below
@@ -60,7 +61,6 @@ pub fn Implications.of(prerequisites: [SkillSet]) -> Implications {
   }
 
   all = (u64(1) << prerequisites.size) - 1
-  proof first_skills(all, prerequisites.size)
   implications = Implications { all, below, above: transposed(below) }
   prove every set: SkillSet {
     implications.allows(set) == is_consistent(set, prerequisites)

@@ -47,7 +47,6 @@ pub fn Possibilities.new(take catalog: Catalog) -> Possibilities {
   proved require catalog.sets().size > 0
   claim result.all() == (old catalog).sets() and result.verdicts.is_empty()
 
-  proof all_pass_at_first(catalog.sets())
   tally = catalog.tally(Filter {})
   Possibilities { catalog, remembered: Map(), tallies: [tally], verdicts: [] }
 }
@@ -101,7 +100,6 @@ pub fn Possibilities.record(edit self, verdict: Verdict) {
   having = @tally_having(verdict.skill)
   @tallies.push(if verdict.is_known { having } else { @tally().without(having) })
   @verdicts.push(verdict)
-  prove every n in 0..@verdicts.size { @verdicts[..n] == (old @verdicts)[..n] }
 }
 
 // Counts the remaining sets that have this skill. That serves for either verdict on it.
@@ -121,14 +119,11 @@ fn filter_for(verdicts: [Verdict], skill: Skill) -> Filter {
   claim stands_for(result, verdicts, skill)
 
   var filter = Filter { asked: only(skill), known: only(skill) }
-  for at, verdict in verdicts {
-    invariant stands_for(filter, verdicts[..at], skill)
-
+  for verdict in verdicts {
     spec before = filter
     filter.asked |= only(verdict.skill)
     filter.known |= if verdict.is_known { only(verdict.skill) } else { 0 }
     proof adds_a_verdict(before, filter, verdict)
-    prove verdicts[..at + 1] == verdicts[..at] + [verdict]
   }
 
   filter
@@ -142,7 +137,6 @@ pub fn Possibilities.take_back(edit self) -> Verdict? {
 
   verdict = try @verdicts.pop()
   _ = @tallies.pop()
-  prove every n in 0..=@verdicts.size { @verdicts[..n] == (old @verdicts)[..n] }
   verdict
 }
 

@@ -126,11 +126,6 @@ pub fn Tally.best_question(self) -> Skill? {
       best_split == 0
     }
 
-    invariant every earlier in 0..skill { @total - @most_left_by(earlier) <= best_split }
-    invariant if best is some(chosen) {
-      every earlier in 0..chosen { @total - @most_left_by(earlier) < best_split }
-    }
-
     smaller_side = min(@having[skill], @total - @having[skill])
     if smaller_side > best_split { (best, best_split) = (skill, smaller_side) }
   }

@@ -68,7 +68,6 @@ pub simd fn Summary.of(words: [u16]) -> Summary {
   for number in 0..words.size.ceil_div(row_size) {
     spec done = words[..min(number * row_size, words.size)]
 
-    invariant words.size <= sections.size * section_size
     invariant every bit in 0..word_bits { counter.count(bit) == Pattern {}.count_with(done, bit) }
     invariant every word in done { is_between(word, in_all, in_any) }
     invariant every at, word in done { is_in_row(word, sections, at) }
@@ -90,7 +89,6 @@ pub simd fn Summary.of(words: [u16]) -> Summary {
     (section.in_all[number % 32], section.in_any[number % 32]) = (row_all, row_any)
     (in_all, in_any) = (in_all & row_all, in_any | row_any)
     _ = counter.add_row(row, listed.size, Pattern {})
-    prove row[..listed.size] == words[start..start + listed.size]
     proof counts_go_on(Pattern {}, words, start, start + listed.size)
   }
 
@@ -132,7 +130,6 @@ pub spec fn Counter.count(self, bit: Int) -> Int {
 pub inline fn Counter.new() -> Counter {
   claim every bit in 0..word_bits { result.count(bit) == 0 }
 
-  proof empty_lanes()
   Counter {}
 }
 
@@ -155,6 +152,7 @@ pub inline fn Counter.add_run(edit self, words: [u16], summary: Summary, pattern
   var matches = 0
   spec var done = 0
   for number, section in summary.sections {
+    // The first `done` words are counted, or were in rows that can't match.
     invariant done == min(number * section_size, run.size)
     invariant matches == pattern.count(run[..done])
     invariant every bit in 0..word_bits {
@@ -167,9 +165,7 @@ pub inline fn Counter.add_run(edit self, words: [u16], summary: Summary, pattern
     prove every at in done..end {
       if pattern.matches(run[at]) { has_bit(rows, (at - first) / row_size) }
     } by {
-      prove is_in_row(run[at], summary.sections, at)
       spec row = (at - first) / row_size
-      prove at / section_size == number and at % section_size / row_size == row
       bounds_decide(pattern, run[at], section.in_all[row], section.in_any[row])
     }
 
@@ -193,7 +189,6 @@ pub inline fn Counter.add_run(edit self, words: [u16], summary: Summary, pattern
       size = min(summary.size - start, row_size)
       matches += @add_row(words[start..start + row_size], size, pattern)
       proof counts_skip(pattern, run, done, start)
-      prove words[start..start + row_size][..size] == run[start..start + size]
       proof counts_go_on(pattern, run, start, start + size)
       spec done = start + size
     }
@@ -243,7 +238,6 @@ inline fn Counter.add_row(edit self, row: [u16], size: Size, pattern: Pattern) -
   if @rows == 15 {
     add_nibbles(edit @having, @nibbles)
     (@nibbles, @rows) = ([[0; row_size]; 4], 0)
-    proof empty_lanes()
   }
 
   matching = masks.bitmask_x32(k => pattern.matches(row[k]) & (i16(k) < i16(size)))

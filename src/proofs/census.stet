@@ -22,16 +22,12 @@ spec fn has_linked_first(implications: Implications, part: SkillSet) -> Bool {
 proof fn both_are_smaller(implications: Implications, part: SkillSet, skill: Skill) {
   require has(part & implications.all, skill)
   claim part & ~implications.below[skill] < part and part & ~implications.above[skill] < part
-
-  prove has(implications.all, skill)
-  prove has(implications.below[skill], skill) and has(implications.above[skill], skill)
 }
 
 proof fn is_related_to_itself(implications: Implications, part: SkillSet, skill: Skill) {
   require is_listed(implications, part), has(part, skill)
   claim (related(implications, skill) & part).count_ones() > 0
 
-  prove has(implications.all, skill)
   prove has(implications.below[skill], skill)
 }
 
@@ -71,7 +67,6 @@ proof fn any_skill_splits(implications: Implications, part: SkillSet, hub: Skill
   prove part & implications.all == part
 
   last = last_of(part)
-  splits_on_last(implications, part, last)
   if hub != last {
     (below, above) = (implications.below, implications.above)
     nested(implications, hub, last)
@@ -94,9 +89,7 @@ proof fn splits_on_last(implications: Implications, part: SkillSet, last: Skill)
     == way_count(implications, part & ~implications.below[last])
       + way_count(implications, part & ~implications.above[last])
 
-  unfold way_count(implications, part)
   prove part & implications.all == part
-  prove last_of(part) == last
 }
 
 proof fn in_either_order(part: SkillSet, a: SkillSet, b: SkillSet) {
@@ -110,9 +103,7 @@ proof fn counts_multiply(implications: Implications, a: SkillSet, b: SkillSet) {
   decreases a
   claim way_count(implications, a | b) == way_count(implications, a) * way_count(implications, b)
 
-  if a == 0 {
-    unfold way_count(implications, 0)
-  } else {
+  if a != 0 {
     skill = last_of(a)
     (below, above) = (implications.below[skill], implications.above[skill])
     both_are_smaller(implications, a, skill)
@@ -130,10 +121,8 @@ proof fn lone_skill(implications: Implications, skill: Skill) {
   claim way_count(implications, only(skill)) == 2
 
   any_skill_splits(implications, only(skill), skill)
-  prove has(implications.below[skill], skill) and has(implications.above[skill], skill)
   prove only(skill) & ~implications.below[skill] == 0
   prove only(skill) & ~implications.above[skill] == 0
-  unfold way_count(implications, 0)
 }
 
 proof fn one_less(part: SkillSet, skill: Skill) {
@@ -183,10 +172,7 @@ proof fn counts_the_ways(implications: Implications, part: SkillSet, given: Sett
     == way_count(implications, given.open(implications, part))
 
   open = given.open(implications, part)
-  unfold all_ways(implications, part, given)
-  if open == 0 {
-    unfold way_count(implications, 0)
-  } else {
+  if open != 0 {
     skill = last_of(open)
     (lacking, knowing) = (given.lacking(implications, skill), given.knowing(implications, skill))
     ways.fewer_open(implications, part, given, skill)

@@ -28,18 +28,6 @@ spec fn is_closed(set: SkillSet, below: [SkillSet; max_skills]) -> Bool {
   }
 }
 
-proof fn first_skills(all: SkillSet, count: Int) {
-  require 0 <= count <= max_skills, all == (u64(1) << count) - 1
-  claim fits(all) and every skill in 0..max_skills { has(all, skill) == (skill < count) } by bits
-}
-
-proof fn includes_by_skill(set: SkillSet, part: SkillSet) {
-  require fits(part)
-  claim skills.includes(set, part) == every skill in 0..max_skills {
-    if has(part, skill) { has(set, skill) }
-  } by bits
-}
-
 proof fn closure_grows(
   before: [SkillSet; max_skills],
   below: [SkillSet; max_skills],
@@ -58,13 +46,6 @@ proof fn closure_grows(
   claim is_closure(below, prerequisites, skill + 1)
 
   skills.is_below_by_skill(prerequisites[skill], skill)
-  prove is_transitive(below)
-  prove every set: SkillSet {
-    if is_consistent(set, prerequisites) { is_closed(set, below) }
-  } by {
-    prove is_closed(set, before)
-    includes_by_skill(set, prerequisites[skill])
-  }
 }
 
 proof fn closure_allows(implications: Implications, prerequisites: [SkillSet], set: SkillSet) {
@@ -78,7 +59,6 @@ proof fn closure_allows(implications: Implications, prerequisites: [SkillSet], s
       if has(set, skill) { skills.includes(set, needs) }
     } by {
       skills.is_below_by_skill(needs, skill)
-      includes_by_skill(set, needs)
     }
   }
 }

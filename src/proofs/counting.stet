@@ -94,9 +94,6 @@ proof fn one_more_run(catalog: Catalog, by_bit: Filter, at: Int) {
   claim catalog.found(by_bit, at + 1)
     == catalog.found(by_bit, at)
       + run_masks(catalog.heads[at], words).filter(mask => by_bit.allows(mask))
-
-  unfold catalog.found(by_bit, at + 1)
-  unfold catalog.found(by_bit, at)
 }
 
 proof fn skip_runs(
@@ -116,7 +113,6 @@ proof fn skip_runs(
   if from < to {
     words = catalog.summaries[catalog.runs[to - 1].summary].words
     skip_runs(catalog, by_bit, asked, known, pattern, from, to - 1)
-    one_more_run(catalog, by_bit, to - 1)
     split_run(by_bit, asked, known, pattern, catalog.heads[to - 1], words, 0)
   }
 }
@@ -165,16 +161,6 @@ spec fn is_moved(layout: Layout, filter: Filter, by_bit: Filter) -> Bool {
 proof fn filter_moves(layout: Layout, filter: Filter, by_bit: Filter) {
   require is_moved(layout, filter, by_bit)
   claim by_bit.is_valid()
-
-  valid_by_skill(filter)
-  valid_by_skill(by_bit)
-}
-
-proof fn valid_by_skill(filter: Filter) {
-  claim filter.is_valid()
-    == (fits(filter.asked) and fits(filter.known) and every skill in 0..max_skills {
-      if has(filter.known, skill) { has(filter.asked, skill) }
-    }) by bits
 }
 
 pub proof fn allows_by_skill(filter: Filter, set: SkillSet) {
@@ -188,15 +174,7 @@ proof fn moved_filter_agrees(layout: Layout, filter: Filter, by_bit: Filter, mas
   require is_moved(layout, filter, by_bit)
   claim filter.allows(layout.set(mask)) == by_bit.allows(mask)
 
-  set = layout.set(mask)
-  filter_moves(layout, filter, by_bit)
-  allows_by_skill(filter, set)
   allows_by_skill(by_bit, mask)
-  prove every bit in 0..max_skills { has(mask, bit) == has(set, layout.skill_at[bit]) }
-  prove every skill in 0..max_skills {
-    has(filter.asked, skill) == has(by_bit.asked, layout.bit_of[skill])
-      and has(filter.known, skill) == has(by_bit.known, layout.bit_of[skill])
-  }
 }
 
 proof fn moved_counts(layout: Layout, filter: Filter, by_bit: Filter, all: [u64], skill: Skill) {
@@ -229,7 +207,5 @@ proof fn found_sets(catalog: Catalog, filter: Filter, by_bit: Filter) {
     moved_counts(catalog.layout, filter, by_bit, catalog.masks(catalog.runs.size), skill)
   }
 
-  unfold catalog.sets()
-  unfold catalog.found(by_bit, catalog.runs.size)
   moved_counts(catalog.layout, filter, by_bit, catalog.masks(catalog.runs.size), 0)
 }

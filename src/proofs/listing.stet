@@ -29,12 +29,6 @@ proof fn keeps_its_head(implications: Implications, head: Settled, way: Settled)
   require head.known & ~way.known == 0, head.lacked & ~way.lacked == 0
   claim way.known
     == (head.known >> word_bits) <<% word_bits | (way.known & (implications.all & 0xffff))
-
-  prove fits(way.known) and every n in 0..max_skills {
-    if has(way.known, n) { has(implications.all, n) and not has(way.lacked, n) }
-  }
-
-  prove way.known & ~implications.all == 0 and way.known & way.lacked == 0 by bits
 }
 
 proof fn run_is_whole(implications: Implications, head: Settled, high_bits: u32) {
@@ -49,11 +43,9 @@ proof fn run_is_whole(implications: Implications, head: Settled, high_bits: u32)
     (all_ways(implications, low, head), all_ways(implications, low, head.within(low)))
   ways.only_the_part_matters(implications, low, head, head.within(low))
   ways.ways_are_sound(implications, low, head)
-  prove whole.size == apart.size
   prove every at, way in whole {
     run_masks(high_bits, words_for(implications, head.within(low)))[at] == way.known
   } by {
-    prove whole.map(each => each.known & low)[at] == apart.map(each => each.known & low)[at]
     keeps_its_head(implications, head, way)
   }
 }
@@ -85,8 +77,6 @@ proof fn masks_so_far(
     masks_so_far(catalog, implications, head_ways, last, mask)
     run_is_whole(implications, head_ways[last], catalog.heads[last])
     ways.each_set_once(implications, low, head_ways[last], mask)
-    prove catalog.masks(run_count)
-      == catalog.masks(last) + ways.all_known(implications, low, head_ways[last])
   }
 }
 
@@ -100,7 +90,6 @@ proof fn holds_each_mask_once(catalog: Catalog, implications: Implications, mask
   claim catalog.masks(catalog.runs.size).count_of(mask) == Int(implications.allows(mask))
 
   high = implications.all & ~(implications.all & 0xffff)
-  prove high & implications.all == implications.all & ~0xffff
   ways.ways_are_sound(implications, high, Settled {})
   masks_so_far(catalog, implications, head_ways, catalog.runs.size, mask)
   if implications.allows(mask) { ways.one_way_each(implications, high, Settled {}, mask) }
@@ -115,8 +104,6 @@ proof fn same_count(layout: Layout, all: [u64], mask: u64) {
   if all.size > 0 {
     last = all.size - 1
     same_count(layout, all[..last], mask)
-    prove all.map(each => layout.set(each))
-      == all[..last].map(each => layout.set(each)) + [layout.set(all[last])]
     if layout.set(all[last]) == layout.set(mask) {
       prove every bit in 0..max_skills { has(all[last], bit) == has(mask, bit) } by {
         prove has(layout.set(mask), layout.skill_at[bit]) == has(mask, bit)
@@ -143,19 +130,13 @@ proof fn holds_each_set_once(
 
   claim catalog.sets().count_of(set) == Int(by_skill.allows(set))
 
-  unfold catalog.sets()
   all = catalog.masks(catalog.runs.size)
   if fits(set) {
-    prove every each in all { fits(each) } by {
-      holds_each_mask_once(catalog, by_bit, each)
-      count_of_positive(all, each)
-    }
+    prove every each in all { fits(each) } by { holds_each_mask_once(catalog, by_bit, each) }
 
     mask = skills.set_where(bit => has(set, catalog.layout.skill_at[bit]))
     skills.same_skills(catalog.layout.set(mask), set)
     same_count(catalog.layout, all, mask)
     holds_each_mask_once(catalog, by_bit, mask)
-  } else {
-    prove not catalog.sets().has(set)
   }
 }

@@ -20,10 +20,6 @@ proof fn adds_a_verdict(before: Filter, after: Filter, verdict: Verdict) {
   }
 }
 
-proof fn all_pass_at_first(sets: [SkillSet]) {
-  claim allowed(sets, []) == sets and Filter {}.passing(sets) == sets
-}
-
 // Verdicts that `one` set agrees with can't clash.
 proof fn filter_agrees(
   filter: Filter,
@@ -36,9 +32,6 @@ proof fn filter_agrees(
   claim filter.allows(set) == (all_allow(verdicts, set) and has(set, skill))
 
   catalog.allows_by_skill(filter, set)
-  prove every n in 0..max_skills {
-    if has(filter.asked, n) { has(filter.known, n) == has(one, n) }
-  }
 }
 
 proof fn passes_those_having(sets: [SkillSet], verdicts: [Verdict], skill: Skill, filter: Filter) {
@@ -72,7 +65,6 @@ proof fn one_more_verdict(sets: [SkillSet], verdicts: [Verdict], verdict: Verdic
   if sets.size > 0 {
     last = sets[sets.size - 1]
     one_more_verdict(sets[..sets.size - 1], verdicts, verdict)
-    prove (verdicts + [verdict])[verdicts.size] == verdict
     prove all_allow(verdicts + [verdict], last)
       == (all_allow(verdicts, last) and verdict.allows(last))
   }

@@ -40,11 +40,6 @@ proof fn stays_sound(implications: Implications, part: SkillSet, given: Settled,
   claim given.knowing(implications, skill).is_sound(implications)
   claim given.lacking(implications, skill).is_sound(implications)
 
-  prove has(implications.all, skill)
-    and not has(given.known, skill)
-    and not has(given.lacked, skill)
-
-  joined(given.known, implications.below[skill])
   joined(given.lacked, implications.above[skill])
 }
 
@@ -70,7 +65,6 @@ proof fn one_branch(implications: Implications, given: Settled, skill: Skill, se
     == (given.agrees_with(set) and not has(set, skill))
 
   (below, above) = (implications.below[skill], implications.above[skill])
-  agrees_by_skill(Settled { known: below }, set)
   agrees_by_skill(Settled { lacked: above }, set)
   prove has(below, skill) and has(above, skill)
   prove Settled { known: below }.agrees_with(set) == has(set, skill)
@@ -80,13 +74,6 @@ proof fn one_branch(implications: Implications, given: Settled, skill: Skill, se
 proof fn whole_set(implications: Implications, given: Settled, set: SkillSet) {
   require given.is_sound(implications), given.settles(implications.all)
   claim (given.known == set) == (implications.allows(set) and given.agrees_with(set))
-
-  agrees_by_skill(given, set)
-  prove every n in 0..max_skills {
-    if has(implications.all, n) { has(given.known, n) or has(given.lacked, n) }
-  } by bits
-
-  if implications.allows(set) and given.agrees_with(set) { skills.same_skills(given.known, set) }
 }
 
 pub spec fn all_known(implications: Implications, part: SkillSet, given: Settled) -> List<u64> {
@@ -104,7 +91,6 @@ pub proof fn each_set_once(
   claim all_known(implications, part, given).count_of(set)
     == Int(implications.allows(set) and given.agrees_with(set))
 
-  unfold all_ways(implications, part, given)
   open = given.open(implications, part)
   if open == 0 {
     whole_set(implications, given, set)
@@ -115,8 +101,6 @@ pub proof fn each_set_once(
     stays_sound(implications, part, given, skill)
     each_set_once(implications, part, lacking, set)
     each_set_once(implications, part, knowing, set)
-    prove all_known(implications, part, given)
-      == all_known(implications, part, lacking) + all_known(implications, part, knowing)
     if implications.allows(set) { one_branch(implications, given, skill, set) }
   }
 }
@@ -133,7 +117,6 @@ pub proof fn one_way_each(
   claim all_ways(implications, part, given).count(way => way.agrees_with(set))
     == Int(given.agrees_with(set))
 
-  unfold all_ways(implications, part, given)
   open = given.open(implications, part)
   if open != 0 {
     skill = last_of(open)

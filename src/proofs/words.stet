@@ -30,10 +30,6 @@ proof fn all_match(pattern: Pattern, words: [u16], in_all: u16, in_any: u16) {
   claim every bit in 0..word_bits {
     pattern.count_with(words, bit) == Pattern {}.count_with(words, bit)
   }
-
-  prove every word in words { pattern.matches(word) } by {
-    bounds_decide(pattern, word, in_all, in_any)
-  }
 }
 
 proof fn counts_go_on(pattern: Pattern, words: [u16], from: Int, to: Int) {
@@ -43,8 +39,6 @@ proof fn counts_go_on(pattern: Pattern, words: [u16], from: Int, to: Int) {
     pattern.count_with(words[..to], bit)
       == pattern.count_with(words[..from], bit) + pattern.count_with(words[from..to], bit)
   }
-
-  prove words[..to] == words[..from] + words[from..to]
 }
 
 proof fn counts_skip(pattern: Pattern, words: [u16], from: Int, to: Int) {
@@ -53,8 +47,6 @@ proof fn counts_skip(pattern: Pattern, words: [u16], from: Int, to: Int) {
   claim every bit in 0..word_bits {
     pattern.count_with(words[..to], bit) == pattern.count_with(words[..from], bit)
   }
-
-  counts_go_on(pattern, words, from, to)
 }
 
 spec fn nibble(lane: u16, n: Int) -> Int {
@@ -80,10 +72,6 @@ spec fn counted(lane: u16, word: u16, r: Int) -> u16 {
   require 0 <= r < 4
 
   lane +% ((word >> r) & 0x1111)
-}
-
-proof fn empty_lanes() {
-  claim every n in 0..4 { nibble_sum([u16(0); row_size], n) == 0 and nibble(0, n) == 0 }
 }
 
 // No nibble is full, so none carries into the next.
@@ -121,10 +109,6 @@ proof fn row_is_counted(
       == nibble(before[r][k], n)
         + Int(k < size and pattern.matches(row[k]) and has_bit(row[k], bit))
   } by {
-    prove every other in 0..4 { nibble(before[r][k], other) < 15 } by {
-      prove nibble(before[(4 * other + r) % 4][k], (4 * other + r) / 4) <= rows
-    }
-
     word_is_counted(before[r][k], pattern.kept(row, size, k), bit)
   }
 
@@ -156,9 +140,7 @@ proof fn ones_are_matches(pattern: Pattern, words: [u16], mask: u32) {
   decreases words.size
   claim mask.count_ones() == pattern.count(words)
 
-  if words.size == 0 {
-    prove mask == 0 by bits
-  } else {
+  if words.size > 0 {
     last = words.size - 1
     rest = mask & ~(u32(1) << last)
     one_less(mask, last)
