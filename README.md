@@ -74,28 +74,54 @@ quarter of a second and 21 MB for sixty children.
 
 ## What's proved
 
-The program counts how many of the remaining sets have each skill. That counting is only tested, and
-the first two of these go by the counts.
+These hold for every list of skills and every run of commands. They're about the sets that the program
+really holds, and the vector code that counts them. `stet prove --list-claims` prints the claims, and
+the longer arguments are in src/proofs/.
 
-- No skill has a more even split than the one that's suggested. It's never a settled skill, and
-  there's a question as long as any skill is unsettled.
-- A child is ready for a skill exactly when the counts say that every remaining set has its
-  prerequisites and none has the skill itself.
-- Taking back a verdict restores exactly the earlier verdicts and counts, and neither giving nor
-  taking back a verdict changes the list of sets.
-- Everyone in a group is ready for its skill, and each child who is ready for something is in exactly
-  one group.
+- **The sets.** Every set that respects the prerequisites is held once, and no other set is. A list is
+  refused for its size exactly when it has more such sets than the limit. Each list that's read has
+  every skill after its prerequisites, as that needs.
+- **The counts.** The two numbers that go into a question are those of the sets that agree with the
+  child's verdicts, even if they were remembered from another child. A verdict rules out just the sets
+  that disagree with it, and at least one set is always left.
+- **The question.** No skill splits those sets more evenly than the one that's waiting, and a tie goes
+  to the earliest. It's never a settled skill. After a verdict is given or taken back, or a child is
+  called up, there's a question unless every skill is settled.
+- **Readiness.** A skill is known exactly when every remaining set has it, and unsettled when only
+  some do. A child is ready for it exactly when its prerequisites are known and no remaining set has
+  it. What's kept for each child's report always follows from that child's verdicts as they stand.
+- **Taking back.** It drops the latest verdict and no other, which restores exactly the earlier sets
+  and counts.
+- **The class.** No command changes or removes any child but the one who was called up. A name leads
+  to its own child, even after another is removed, and that child carries on from just their own
+  verdicts. `y` and `n` record that verdict on the skill that was asked about or chosen, and a command
+  that's refused changes nothing about the class or the question.
+- **The groups.** Everyone in a group is ready for its skill, and each child who is ready for something
+  is in exactly one group, once. No skill has two groups. Each group is the largest that could be made
+  of the children who were left, and a tie goes to the earliest skill.
+
+The proofs start from the prerequisites and commands as they've been read, and stop short of the
+printed words. They're about calls that return, so they don't rule out a crash or a hang.
+
+## What's checked as it runs
+
+The program stops with an error, and no report, if one of these checks fails. No test has made one.
+
+- That the layout gives each skill a bit of its own. The proofs rely on this, and on nothing else about
+  how the layout is chosen.
+- That each run of sets lies within the list, and that each verdict is on an unsettled skill, including
+  those that are replayed for a child who is called back.
+- Indexes and sums that aren't proved safe.
 
 ## What's only tested
 
-- That the sets are exactly those that respect the prerequisites, each once, and that a list is
-  refused just when it's over the limit.
-- That the counts are those of the sets that agree with the verdicts, including counts that are
-  remembered from an earlier child, and that at least one set is always left.
-- Reading the list of skills, how ties are broken, that the largest group comes first, keeping the
-  children's verdicts apart, and the commands and printed text that carry the answers.
+- Reading the names and prerequisites from the file, reading a typed line as a command, and which
+  spellings count as the same name.
+- The printed text: the wording of a question, the replies, the report and its "Knows up to", and that
+  the report gives the right children to the grouping and names them rightly.
+- The options and exit codes, that the sets are in ascending order, and that nothing crashes or hangs.
 
-The first two are compared with a plain listing and a plain count, which are proved, on generated
-lists and on the sample. Whole quizzes are compared with a plain model, and the scripts in test/ place
-classes with the built program, at up to ten million sets. Indexes and sums that aren't proved safe
-are checked as the program runs.
+Whole quizzes on up to forty skills are compared with a plain model, on every question and the whole
+report. Counts are compared with a plain listing on generated lists of up to 400,000 sets. The scripts
+in test/ run the built program at up to ten million sets, and one checks its every question and count
+on random lists. Speed and memory were measured by hand, and no test holds them to a limit.
