@@ -94,6 +94,11 @@ fn Census.linked_to_first(self, part: SkillSet) -> SkillSet {
 
     skill = masks.first_set_bit(found & ~followed)
     followed |= only(skill)
+
+    // The search for the second invariant is slow without these.
+    prove if found == only(first) { skill == first }
+    spec (links, added) = (related(@implications, first), related(@implications, skill))
+    proof stays_linked(found, links, added, part, first)
     found |= related(@implications, skill) & part
   }
 

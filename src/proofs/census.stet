@@ -31,6 +31,20 @@ proof fn is_related_to_itself(implications: Implications, part: SkillSet, skill:
   prove has(implications.below[skill], skill)
 }
 
+// While `first` is all that's been found, it's also the skill whose links are `added`.
+proof fn stays_linked(
+  found: SkillSet,
+  links: SkillSet,
+  added: SkillSet,
+  part: SkillSet,
+  first: Skill,
+) {
+  require found == only(first) and added == links or links & found & ~only(first) != 0
+
+  spec more = found | (added & part)
+  claim more == only(first) or links & more & ~only(first) != 0 by bits
+}
+
 // What's below the lower of two skills is below the higher, and the other way round.
 proof fn nested(implications: Implications, a: Skill, b: Skill) {
   claim has(implications.above[b], a) == has(implications.below[a], b)
