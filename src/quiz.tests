@@ -111,6 +111,14 @@ test "a line that doesn't fit changes nothing" {
   expect (quiz.prompt(), quiz.report()) == before
 }
 
+test "a name that's written surname first reads as one child in the groups" {
+  var quiz = new_quiz()
+  for name in ["Quispe, Ana", "Rosa"] { _ = quiz.handle(Command.parse(name)) + quiz.enter("n,n,n") }
+
+  _ = quiz.enter("Ana,n,n,y")
+  expect quiz.report().ends_with("TOGETHER\nCount: \"Quispe, Ana\", Rosa\nAdd: Ana\n")
+}
+
 test "no run of commands makes it panic" (commands: List<Command>) {
   var quiz = new_quiz()
   for typed in commands { _ = quiz.handle(typed) + quiz.prompt() + quiz.report() }
