@@ -1,3 +1,5 @@
+import csv
+
 fn sums() -> Curriculum {
   Curriculum.parse("Count\nAdd: Count\nSubtract: Count\nMultiply: Add")
 }
@@ -41,3 +43,34 @@ test "the report has each pupil, and then the groups and whoever is in none" {
 }
 
 expect of_class(sums(), []) == "Nobody was tested.\n"
+
+table Piece | written: Str {
+  surname   | "Quispe"
+  given     | " Ana"
+  comma     | ","
+  colon     | ": "
+  quote     | "\""
+}
+
+// Splits a line of the groups by the usual rules for a list with commas and quotes.
+fn children_on(line: Str) -> List<Text> {
+  (_, some(listed)) = line.cut(':') else panic("the line has no label")
+  leniency = csv.Leniency { quotes: :allow_bare, trim_around_quotes: true }
+  csv.rows(csv.repair(listed, ',', leniency), ',')[0].map(name => copy name.trim())
+}
+
+test "each line of the groups reads back as just its children, whatever their names" (
+  spellings: List<List<Piece>>,
+) {
+  names = spellings
+    .map(pieces => copy pieces.map(piece => piece.written).join("").trim())
+    .filter(name => not name.is_empty())
+  if names.is_empty() { return }
+
+  // They're all ready for one skill, or all know every skill, or none has been asked anything.
+  (known, unsettled, ready): (SkillSet, SkillSet, SkillSet) =
+    each((0, 0, 0b0001), (0b1111, 0, 0), (0, 0b1111, 0))
+  report = of_class(sums(), names.map(name => pupil(name, known, unsettled, ready)))
+  line = report.lines().last() else panic("the report is empty")
+  expect children_on(line) == names
+}
