@@ -35,6 +35,8 @@
   numbers that `l` shows are in that order, and so is the choice between questions or groups that tie.
 - Names of skills and of children match whatever their case or spacing. Accents count.
 - A command, such as `y` or `list`, can't be a child's name. Each letter can be typed as its whole word.
+- A child's name can have a comma. The groups then show it in quotes, as in `"Quispe, Ana", Rosa`,
+  and so too a name that begins with a quote.
 - A verdict on a skill that's already settled is refused, whether or not it agrees.
 - `u` for a child with no verdicts takes back the name. It never reaches another child's verdicts.
 - A child whose quiz wasn't finished is still grouped, if some skill is certain to suit them. The

@@ -25,7 +25,7 @@ pub fn of_class(curriculum: Curriculum, pupils: [Pupil]) -> Text {
 
   text.add("\nGROUPS THAT CAN LEARN TOGETHER\n")
   for group in groups.form(pupils.map(pupil => pupil.placement.ready)) {
-    names = group.pupils.map(position => pupils[position].name).join(", ")
+    names = group.pupils.map(position => as_listed(pupils[position].name)).join(", ")
     text.add(labeled(curriculum.names[group.skill], names))
   }
 
@@ -62,7 +62,13 @@ fn furthest(curriculum: Curriculum, known: SkillSet) -> SkillSet {
   left
 }
 
-fn names_of(pupils: [Pupil]) -> Text { pupils.map(pupil => pupil.name).join(", ") }
+fn names_of(pupils: [Pupil]) -> Text { pupils.map(pupil => as_listed(pupil.name)).join(", ") }
+
+// Quotes a name such as "Quispe, Ana", as CSV does, so that a list doesn't show it as two children.
+fn as_listed(name: Str) -> Text {
+  if not name.has(',') and not name.starts_with("\"") { return name }
+  "\"{name.replace("\"", "\"\"")}\""
+}
 
 // There's no line if there's nothing to list.
 fn labeled(label: Str, list: Str) -> Text {
