@@ -22,6 +22,12 @@ test "case, spacing, line endings and the way an accent was typed don't matter" 
   expect curriculum.prerequisites == [0, 1]
 }
 
+test "no skill is lost where lines end with CR alone, or with a word processor's line break" {
+  expect Curriculum.parse("Count\n# Geometry\rShapes\rArea: Shapes\r").names
+    == ["Count", "Shapes", "Area"]
+  expect Curriculum.parse("Count\nShapes\u{b}Add: Count\n").names == ["Count", "Shapes", "Add"]
+}
+
 test "each mistake is explained" {
   expect mistake_in("# nothing\n") == "it lists no skills"
   expect mistake_in("a\n: a") == "line 2: a skill's name is missing"
