@@ -79,4 +79,42 @@ test "every prerequisite is kept, and comes first, or else there's a circle" (
   }
 }
 
+// The ways to end a line, from the Unicode standard's rules on line breaking.
+table Ending          | written: Str {
+  lf                  | "\n"
+  cr_lf               | "\r\n"
+  cr                  | "\r"
+  vertical_tab        | "\u{b}"
+  form_feed           | "\u{c}"
+  next_line           | "\u{85}"
+  line_separator      | "\u{2028}"
+  paragraph_separator | "\u{2029}"
+}
+
+type Content = skill | skill_needing_the_last | comment | blank
+data Line { content: Content, ending: Ending }
+type Lines = List<Line> where it.size <= max_skills - 2
+
+test "each line that the teacher sees is read by itself" (lines: Lines) {
+  var text = "s0\n", names: List<Text> = ["s0"], prerequisites: List<SkillSet> = [0]
+  for line in lines {
+    number = names.size
+    text.add(match line.content {
+      :skill => "s{number}"
+      :skill_needing_the_last => "s{number}: s{number - 1}"
+      :comment => "# s{number}"
+      :blank => " "
+    })
+
+    text.add(line.ending.written)
+    if line.content is :comment | :blank { continue }
+    names.push("s{number}")
+    prerequisites.push(if line.content is :skill { 0 } else { only(number - 1) })
+  }
+
+  curriculum = Curriculum.parse(text)
+  expect curriculum.names == names and curriculum.prerequisites == prerequisites
+  expect mistake_in(text + "s0") == "line {lines.size + 2}: \"s0\" is listed twice"
+}
+
 test "no text makes the reader panic" (text: Text) { _ = mistake_in(text) }
