@@ -33,6 +33,8 @@
 ## Other rules that a user would notice
 - Skills keep the file's order, except that one moves down until it follows its prerequisites. The
   numbers that `l` shows are in that order, and so is the choice between questions or groups that tie.
+- Any of Unicode's line breaks ends a line in the list of skills, even CR alone. Typed lines end only
+  with LF or CR LF, and one with another break inside it is refused.
 - Names of skills and of children match whatever their case or spacing. Accents count.
 - A command, such as `y` or `list`, can't be a child's name. Each letter can be typed as its whole word.
 - A child's name can have a comma. The groups then show it in quotes, as in `"Quispe, Ana", Rosa`,

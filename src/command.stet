@@ -1,5 +1,6 @@
 // Reads one line that the teacher typed.
 import unicode
+import ./writing
 
 // A word that's a command is never a name, so one "y" too many doesn't add a pupil.
 pub type Command =
@@ -32,6 +33,8 @@ pub fn Command.parse(line: [u8]) -> Command {
   if line is ['y'] | ['n'] { return :verdict(line[0] == 'y') }
 
   text = line.utf8() else return :unreadable
+  if writing.lines(unicode.trim(text)).size > 1 { return :unreadable }
+
   typed = unicode.words(text).join(" ")
   if typed.chars.any(c => c.is_unsafe_to_print()) { return :unreadable }
 

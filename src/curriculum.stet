@@ -3,6 +3,7 @@
 //     Add with carrying: Add within 20, Place value
 import unicode
 import ./skills { Skill, SkillSet, has, max_skills, only }
+import ./writing
 
 // Skills are numbered so that each one comes after its prerequisites.
 pub type Curriculum { pub readonly names: List<Text>, pub readonly prerequisites: List<SkillSet> }
@@ -77,7 +78,7 @@ fn read_entries(text: Str) -> List<Entry> {
   var entries = List<Entry>()
 
   // Some editors begin a file with a byte-order mark.
-  for index, raw in text.trim_prefix("\u{feff}").lines() {
+  for index, raw in writing.lines(text.trim_prefix("\u{feff}")) {
     line = index + 1
     content = unicode.trim(raw)
     if content.is_empty() or content.starts_with("#") { continue }
