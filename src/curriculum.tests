@@ -28,6 +28,12 @@ test "no skill is lost where lines end with CR alone, or with a word processor's
   expect Curriculum.parse("Count\nShapes\u{b}Add: Count\n").names == ["Count", "Shapes", "Add"]
 }
 
+test "two lists can be joined, though each begins with a byte-order mark" {
+  first = "\u{feff}Count\nAdd: Count\n"
+  expect Curriculum.parse(first + "\u{feff}# Geometry\nShapes\n").names.size == 3
+  expect mistake_in(first + "\u{feff}Count\n").ends_with("is listed twice")
+}
+
 test "each mistake is explained" {
   expect mistake_in("# nothing\n") == "it lists no skills"
   expect mistake_in("a\n: a") == "line 2: a skill's name is missing"
