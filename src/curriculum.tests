@@ -34,6 +34,11 @@ test "two lists can be joined, though each begins with a byte-order mark" {
   expect mistake_in(first + "\u{feff}Count\n").ends_with("is listed twice")
 }
 
+test "a name keeps the joiners that its script needs" {
+  subtraction = "\u{6a9}\u{645}\u{200c}\u{6a9}\u{631}\u{62f}\u{646}"  // in Persian
+  expect Curriculum.parse(subtraction).names == [subtraction]
+}
+
 test "each mistake is explained" {
   expect mistake_in("# nothing\n") == "it lists no skills"
   expect mistake_in("a\n: a") == "line 2: a skill's name is missing"

@@ -100,6 +100,54 @@ test "the limit is exact, and a list that's over it is refused" with scenarios {
   })
 }
 
+// These come from editors, chat programs and web pages, and take no room on the screen.
+table Invisible      | written: Str {
+  byte_order_mark    | "\u{feff}"
+  zero_width_space   | "\u{200b}"
+  non_joiner         | "\u{200c}"
+  joiner             | "\u{200d}"
+  word_joiner        | "\u{2060}"
+  soft_hyphen        | "\u{ad}"
+  variation_selector | "\u{fe0f}"
+}
+
+data Insertion { before: u8, invisible: Invisible }
+
+fn with_insertions(text: Str, insertions: [Insertion]) -> Text {
+  var changed = ""
+  for at, c in text.char_list() {
+    for insertion in insertions {
+      if insertion.before % text.char_count() == at { changed.add(insertion.invisible.written) }
+    }
+
+    changed.push_char(c)
+  }
+
+  changed
+}
+
+fn as_seen(text: Str) -> Text {
+  var seen = copy text
+  for invisible in Invisible.all { seen = seen.replace(invisible.written, "") }
+  seen
+}
+
+test "lists and typed lines that look the same give quizzes that look the same" (
+  in_list: List<Insertion>,
+  in_typed: List<Insertion>,
+) with scenarios {
+  list = "# Sums\nCount:\n\nAdd up : Count\nTimes: Count, add up\n"
+  typed = "Ana\ny 1\np\n\nJosé Luis\nyes\nl\np\nana\nn\nu\nn\njosé luis\nn\nq\n"
+  lists = [("plain", list.bytes), ("changed", with_insertions(list, in_list).bytes)]
+  scenarios.run(main, autostart: false, files: lists, () => {
+    plain = run_command("plain", input: typed)
+    expect plain.stdout.ends_with("Add up: Ana\nTimes: José Luis\n")
+
+    changed = run_command("changed", input: with_insertions(typed, in_typed))
+    expect CommandResult { ..changed, stdout: as_seen(changed.stdout) } == plain
+  })
+}
+
 // Types the steps at the real main, and expects the model's questions and its whole report.
 fn expect_as_model(needs: [List<Int>], steps: [Step]) {
   var model = Model.new(needs), input = "", questions = List<Text>()
