@@ -36,6 +36,8 @@
 - Any of Unicode's line breaks ends a line in the list of skills, even CR alone. Typed lines end only
   with LF or CR LF, and one with another break inside it is refused.
 - Names of skills and of children match whatever their case or spacing. Accents count.
+- Invisible characters, such as a byte-order mark or a zero-width space, don't count in a name, a
+  command, a comment or a blank line. A name is still shown with them.
 - A command, such as `y` or `list`, can't be a child's name. Each letter can be typed as its whole word.
 - A child's name can have a comma. The groups then show it in quotes, as in `"Quispe, Ana", Rosa`,
   and so too a name that begins with a quote.

@@ -1,10 +1,10 @@
 // The whole class. One pupil at a time is called up, and has the use of the one catalog of sets.
-import unicode
 import ./catalog { Catalog }
 import ./consistent { lists_consistent }
 import ./curriculum { Curriculum }
 import ./placement { Placement }
 import ./possibilities { Possibilities, Verdict, allowed }
+import ./writing
 
 pub data Pupil { name: Text, verdicts: List<Verdict>, placement: Placement }
 
@@ -31,9 +31,9 @@ pub type Classroom {
     )
   }
   // Each name leads to its own pupil, so no two have the same name.
-  claim every at, pupil in @pupils { @positions.get(unicode.name_key(pupil.name)) == at }
+  claim every at, pupil in @pupils { @positions.get(writing.name_key(pupil.name)) == at }
   claim every key, at in @positions {
-    0 <= at < @pupils.size and unicode.name_key(@pupils[at].name) == key
+    0 <= at < @pupils.size and writing.name_key(@pupils[at].name) == key
   }
   claim every method {
     @possibilities.all() == (old @possibilities).all() and @curriculum == old @curriculum
@@ -61,10 +61,10 @@ pub spec fn changes_verdicts(before: Classroom, after: Classroom, verdicts: [Ver
 
 // The pupil of that name is called up, and only joins the class if there was none.
 pub spec fn calls_up(before: Classroom, after: Classroom, name: Str) -> Bool {
-  key = unicode.name_key(name)
+  key = writing.name_key(name)
   after.current is some(at)
-    and unicode.name_key(after.pupils[at].name) == key
-    and if any pupil in before.pupils { unicode.name_key(pupil.name) == key } {
+    and writing.name_key(after.pupils[at].name) == key
+    and if any pupil in before.pupils { writing.name_key(pupil.name) == key } {
       after.pupils == before.pupils
     } else {
       at == before.pupils.size
@@ -91,7 +91,7 @@ pub fn Classroom.call_up(edit self, name: Str) {
     invariant @possibilities.all() == (old @possibilities).all()
   }
 
-  position = @positions.get_or_insert(unicode.name_key(name), @pupils.size)
+  position = @positions.get_or_insert(writing.name_key(name), @pupils.size)
   @current = position
   if position < @pupils.size {
     for at, verdict in @pupils[position].verdicts {

@@ -35,10 +35,10 @@ pub fn Command.parse(line: [u8]) -> Command {
   text = line.utf8() else return :unreadable
   if writing.lines(unicode.trim(text)).size > 1 { return :unreadable }
 
-  typed = unicode.words(text).join(" ")
+  typed = writing.tidy(text)
   if typed.chars.any(c => c.is_unsafe_to_print()) { return :unreadable }
 
-  lower = typed.lower_ascii()
+  lower = writing.visible(typed).lower_ascii()
   (word, rest) = lower.cut(' ')
   if verdict_in(word) is some(is_known) {
     digits = rest else return :verdict(is_known)

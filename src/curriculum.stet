@@ -1,7 +1,6 @@
 // Reads the teacher's list of skills. Each line is a skill, and then its prerequisites, if any:
 //
 //     Add with carrying: Add within 20, Place value
-import unicode
 import ./skills { Skill, SkillSet, has, max_skills, only }
 import ./writing
 
@@ -76,12 +75,10 @@ pub fn Curriculum.names_of(self, set: SkillSet) -> Text {
 
 fn read_entries(text: Str) -> List<Entry> {
   var entries = List<Entry>()
-
-  // Some editors begin a file with a byte-order mark.
-  for index, raw in writing.lines(text.trim_prefix("\u{feff}")) {
+  for index, content in writing.lines(text) {
     line = index + 1
-    content = unicode.trim(raw)
-    if content.is_empty() or content.starts_with("#") { continue }
+    seen = writing.visible(content)
+    if seen.is_empty() or seen.starts_with("#") { continue }
     if entries.size == max_skills { fail Mistake.too_many_skills(line) }
 
     (before, after) = content.cut(':')
@@ -89,9 +86,9 @@ fn read_entries(text: Str) -> List<Entry> {
     if name.has(',') { fail Mistake.comma_in_name(line) }
     if find_entry(entries, name) is not none { fail Mistake.listed_twice(line, name) }
 
-    listed = after else ""
+    listed = writing.tidy(after else "")
     needs = if listed.is_empty() { [] } else { listed.split(',').map(it => read_name(it, line)) }
-    entries.push(Entry { line, name, key: unicode.name_key(name), needs })
+    entries.push(Entry { line, name, key: writing.name_key(name), needs })
   }
 
   if entries.is_empty() { fail Mistake.no_skills }
@@ -99,14 +96,14 @@ fn read_entries(text: Str) -> List<Entry> {
 }
 
 fn read_name(written: Str, line: Int) -> Text {
-  name = unicode.words(written).join(" ")
+  name = writing.tidy(written)
   if name.is_empty() { fail Mistake.missing_name(line) }
   if name.chars.any(c => c.is_unsafe_to_print()) { fail Mistake.control_character(line) }
   name
 }
 
 fn find_entry(entries: [Entry], name: Str) -> Int? {
-  key = unicode.name_key(name)
+  key = writing.name_key(name)
   entries.find_where(entry => entry.key == key)
 }
 
