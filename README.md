@@ -95,7 +95,7 @@ the longer arguments are in src/proofs/.
 - **The class.** No command changes or removes any child but the one who was called up. A name leads
   to its own child, even after another is removed, and that child carries on from just their own
   verdicts. `y` and `n` record that verdict on the skill that was asked about or chosen, and a command
-  that's refused changes nothing about the class or the question.
+  that's refused changes nothing about the class or the question. No command but `q` ends the quiz.
 - **The groups.** Everyone in a group is ready for its skill, and each child who is ready for something
   is in exactly one group, once. No skill has two groups. Each group is the largest that could be made
   of the children who were left, and a tie goes to the earliest skill.

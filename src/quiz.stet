@@ -90,6 +90,7 @@ fn question_text(pupil: Str, skill: Str, having: Size, total: Size) -> Text {
 // Returns the reply, which comes before the next prompt.
 pub fn Quiz.handle(edit self, typed: Command) -> Text {
   claim @follows(old self, typed)
+  claim @is_over == (old @is_over or typed is :quit)
 
   match typed {
     :verdict(is_known) => @answer(is_known)
