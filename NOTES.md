@@ -10,12 +10,24 @@
   unless `--limit` gives another. A list of skills that has more is refused, since leaving some sets
   out would misplace the children who match them.
 - **Should a class be saved between runs?** The spec doesn't ask for it, so the program writes no
-  file. The same typed lines always lead to the same quiz, so they can be kept and played again.
+  file, and Ctrl-C or a closed terminal loses the whole sitting. The same typed lines always lead to
+  the same quiz, so they can be kept and played again, but only on the same list. With one skill
+  added, a replay credited a child with a skill that was never tested, and dropped the next child.
+  Saving each verdict under its skill's name would end both risks.
 - **Who "can learn together"?** Children who are all ready for one skill. There's only one teacher,
   so each child is put in just one group. The largest group is formed first, which keeps the groups
-  few, though not always the fewest possible.
+  few, though not always the fewest possible: 52 of 100 random classes of 25 on arithmetic.txt could
+  have had fewer. A search could find the fewest, but the first group might then not be the largest.
 - **What about a slip or a lucky guess?** A verdict is taken as true until it's taken back. Knowing
-  a skill counts as knowing its prerequisites, and lacking one as lacking all that builds on it.
+  a skill counts as knowing its prerequisites, and lacking one as lacking all that builds on it. So
+  nothing can show a verdict to be wrong. With one wrong verdict each, a third of random children on
+  arithmetic.txt were grouped for a skill that didn't suit them. Asking again about the prerequisites
+  of a child's lesson would catch some of those, at the cost of more questions.
+- **Should a line that seems to lack its colon be refused?** `Add; Count`, `加法：数数` and two columns
+  pasted from a spreadsheet are each read as one skill with no prerequisites, which a child can then
+  be called ready for. Refusing those marks would catch that, but would bar them from names.
+- **Should a stray answer be taken for a name?** When a name is asked for, anything but a command
+  adds a child, even `sí` or `y7`, and `u` takes it back. The alternative is to confirm each new name.
 
 ## Rules that must always hold
 1. Every set of skills that respects the prerequisites is considered, once, and no other set is. If

@@ -10,9 +10,11 @@ that can learn together.
 
 ## The list of skills
 
-It's a text file with one skill on each line, in any order and any language. Prerequisites follow a
-colon, with commas between them, so a name can't have either mark. A line that begins with # is a
-comment. [arithmetic.txt](arithmetic.txt) has forty skills, and places a child in about 16 questions.
+It's a UTF-8 text file with one skill on each line, in any order and any language. Prerequisites
+follow a colon, with commas between them, so a name can't have either mark. Only `:` counts as the
+colon: with a tab, a semicolon or `：`, the whole line is one skill's name. A line that begins with #
+is a comment. [arithmetic.txt](arithmetic.txt) has forty skills, and places a child in about 16
+questions.
 
     Count
     Add: Count
@@ -53,13 +55,18 @@ what you type, finish with Ctrl-D in place of `q`, and play it back later with t
     tee answers.txt | tmp/knows arithmetic.txt
     (cat answers.txt; tee -a answers.txt) | tmp/knows arithmetic.txt
 
+The first line is for the first sitting only, since it empties answers.txt. If a `q` was kept, delete
+it, or the next sitting ends there. Don't edit the list of skills in between: the kept answers would
+go to other questions, and the report would be wrong with no warning.
+
 ## The limit
 
 A list with more than ten million sets is refused, which happens when many skills have no
 prerequisites between them. `--limit N` changes that number.
 
 It exits with 1 for a list that has a mistake or is over the limit, and with 2 for a wrong option or
-input that can't be read.
+input that can't be read. It stops with 101 if its output can't be written, and with 102 if `--limit`
+lets in more sets than it can get memory for.
 
 ## Speed and size
 
@@ -117,8 +124,8 @@ The program stops with an error, and no report, if one of these checks fails. No
 
 - Reading the names and prerequisites from the file, reading a typed line as a command, and which
   spellings count as the same name.
-- The printed text: the wording of a question, the replies, the report and its "Knows up to", and that
-  the report gives the right children to the grouping and names them rightly.
+- The printed text: the wording of a question and the names in it, the replies, the report and its
+  "Knows up to", and that the report gives the right children to the grouping and names them rightly.
 - The options and exit codes, that the sets are in ascending order, and that nothing crashes or hangs.
 
 Whole quizzes on up to forty skills are compared with a plain model, on every question and the whole
