@@ -128,4 +128,84 @@ test "each line that the teacher sees is read by itself" (lines: Lines) {
   expect mistake_in(text + "s0") == "line {lines.size + 2}: \"s0\" is listed twice"
 }
 
+// What may come between a skill and its prerequisites.
+table Mark         | written: Str {
+  colon            | ":"
+  semicolon        | ";"
+  full_width_colon | "："
+  tab              | "\t"
+}
+
+// None of this shows, at either end of a line or beside its mark.
+table Gap        | written: Str {
+  nothing        | ""
+  space          | " "
+  tabs           | "\t\t"
+  wide_space     | "\u{3000}\t"
+  invisible_cell | "\u{feff}\t\u{200b}"
+}
+
+data Row { mark: Mark, margin: Gap, beside_mark: Gap, is_commented_out: Bool, ending: Ending }
+type Rows = List<Row> where it.size <= 6
+
+test "a list keeps every prerequisite that was meant, or its first slip is named" (rows: Rows) {
+  // Each skill needs the one below it, so a slip hides a skill that an earlier line needs.
+  var text = "", count = 0, slips = List<Int>()
+  for index, row in rows {
+    margin = row.margin.written
+    mark = row.beside_mark.written + row.mark.written + row.beside_mark.written
+    content = "s{count}{mark}s{count + 1}{if count % 2 == 1 { ", S{count + 1}" } else { "" }}"
+    text.add("{margin}{if row.is_commented_out { "#" } else { "" }}{content}{margin}")
+    text.add(row.ending.written)
+    if row.is_commented_out { continue }
+    if row.mark is not :colon { slips.push(index + 1) }
+    count += 1
+  }
+
+  text.add("s{count}")
+  if slips.first() is some(line) {
+    expect blames_colon(text, line)
+    return
+  }
+
+  expect Curriculum.parse(text).prerequisites
+    == List.filled_by(count + 1, skill => if skill == 0 { 0 } else { only(skill - 1) })
+}
+
+fn blames_colon(text: Str, line: Int) -> Bool {
+  message = mistake_in(text)
+  message.starts_with("line {line}:") and message.contains("colon")
+}
+
+// The rule for one line, when the only characters that don't show are those in `unseen`.
+fn is_slip_by_model(line: [Char], unseen: [Char]) -> Bool {
+  if line.has(':') or line.first_where(c => not unseen.has(c)) == '#' { return false }
+  for at, c in line {
+    if c is ';' | '：' { return true }
+    sides = [line[..at], line[at + 1..]]
+    if c == '\t' and sides.all(side => side.any(other => not unseen.has(other))) { return true }
+  }
+
+  false
+}
+
+test "of all the short lines, just those that the rule names are blamed for their colon" {
+  unseen: List<Char> = [' ', '\t', '\u{200b}']
+  alphabet = unseen + ['a', '#', ':', ';', '：', '-', '；']
+  var lines: List<List<Char>> = [[]]
+  for _ in 0..4 {
+    lines = lines.flat_map(line => alphabet.map(c => line + [c]))
+    for line in lines {
+      written = Text.from_chars(line)
+      expect (written, blames_colon(written, 1)) == (written, is_slip_by_model(line, unseen))
+    }
+  }
+}
+
+test "a slip is named whatever else is wrong with the list" {
+  forty = List.filled_by(40, n => "skill {n}\n").join("")
+  above = each("a\nA\n", "a, b\n", ": a\n", "a: a\n", "a\u{1b}\n", forty, forty + "one more\n")
+  expect blames_colon(above + "Add; Count\n", above.count("\n") + 1)
+}
+
 test "no text makes the reader panic" (text: Text) { _ = mistake_in(text) }
