@@ -23,9 +23,9 @@
   nothing can show a verdict to be wrong. With one wrong verdict each, a third of random children on
   arithmetic.txt were grouped for a skill that didn't suit them. Asking again about the prerequisites
   of a child's lesson would catch some of those, at the cost of more questions.
-- **Should a line that seems to lack its colon be refused?** `Add; Count`, `加法：数数` and two columns
-  pasted from a spreadsheet are each read as one skill with no prerequisites, which a child can then
-  be called ready for. Refusing those marks would catch that, but would bar them from names.
+- **Is the full-width semicolon `；` a semicolon?** It's taken to be one of the other marks that aren't
+  guessed at, so `加法；数数` is one skill with no prerequisites. A keyboard that types `：` gives it
+  when Shift is missed, so it may be worth refusing too.
 - **Should a stray answer be taken for a name?** When a name is asked for, anything but a command
   adds a child, even `sí` or `y7`, and `u` takes it back. The alternative is to confirm each new name.
 
@@ -41,12 +41,16 @@
 6. Everyone in a group is ready for its skill, and every child who is ready for something is in
    exactly one group.
 7. What I say about one child never changes another child's result.
+8. If I put a semicolon, a full-width colon or a tab in place of a line's only colon, between a skill
+   and its prerequisites, I'm told which line it is before any child is tested.
 
 ## Other rules that a user would notice
 - Skills keep the file's order, except that one moves down until it follows its prerequisites. The
   numbers that `l` shows are in that order, and so is the choice between questions or groups that tie.
 - Any of Unicode's line breaks ends a line in the list of skills, even CR alone. Typed lines end only
   with LF or CR LF, and one with another break inside it is refused.
+- A line with another mark in place of its colon is reported before any other mistake in the list,
+  even one on an earlier line. A semicolon or `：` counts anywhere in the line, so `Count;` is refused.
 - Names of skills and of children match whatever their case or spacing. Accents count.
 - Invisible characters, such as a byte-order mark or a zero-width space, don't count in a name, a
   command, a comment or a blank line. A name is still shown with them.

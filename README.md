@@ -11,8 +11,7 @@ that can learn together.
 ## The list of skills
 
 It's a UTF-8 text file with one skill on each line, in any order and any language. Prerequisites
-follow a colon, with commas between them, so a name can't have either mark. Only `:` counts as the
-colon: with a tab, a semicolon or `：`, the whole line is one skill's name. A line that begins with #
+follow a colon, with commas between them, so a name can't have either mark. A line that begins with #
 is a comment. [arithmetic.txt](arithmetic.txt) has forty skills, and places a child in about 16
 questions.
 
@@ -21,6 +20,14 @@ questions.
     Subtract: Count
     Multiply: Add
     Divide: Multiply, Subtract
+
+Only `:` counts as the colon. A list is refused if a line has no `:`, and has a semicolon, a full-width
+`：`, or a tab with visible text on both sides, as columns pasted from a spreadsheet do. The message
+gives the number of the first such line. Comments are exempt, and tabs that only indent a line or trail
+after it are harmless. A name can have a semicolon if its line has a colon, so such a skill with no
+prerequisites is written as `Count; by ones:`.
+
+No other mark is guessed at. `Multiply - Add` is one skill's name, with no prerequisites and no warning.
 
 ## The quiz
 
@@ -122,8 +129,8 @@ The program stops with an error, and no report, if one of these checks fails. No
 
 ## What's only tested
 
-- Reading the names and prerequisites from the file, reading a typed line as a command, and which
-  spellings count as the same name.
+- Reading the names and prerequisites from the file, refusing a line with another mark in place of its
+  colon, reading a typed line as a command, and which spellings count as the same name.
 - The printed text: the wording of a question and the names in it, the replies, the report and its
   "Knows up to", and that the report gives the right children to the grouping and names them rightly.
 - The options and exit codes, that the sets are in ascending order, and that nothing crashes or hangs.

@@ -12,6 +12,7 @@ pub type Curriculum { pub readonly names: List<Text>, pub readonly prerequisites
 pub type Mistake =
   | no_skills
   | too_many_skills(line: Int)
+  | mistyped_colon(line: Int)
   | missing_name(line: Int)
   | comma_in_name(line: Int)
   | control_character(line: Int)
@@ -23,6 +24,8 @@ pub fn Mistake.message(self) -> Text {
   match self {
     :no_skills => "it lists no skills"
     :too_many_skills(line) => "line {line}: there can be at most {max_skills} skills"
+    :mistyped_colon(line) => "line {line}: a semicolon, a tab or \"：\" can't stand for the colon. "
+      + "Put \":\" after the skill's name"
     :missing_name(line) => "line {line}: a skill's name is missing"
     :comma_in_name(line) => "line {line}: a skill's name can't have a comma. Is a colon missing?"
     :control_character(line) => "line {line}: a skill's name has a control character"
@@ -74,11 +77,13 @@ pub fn Curriculum.names_of(self, set: SkillSet) -> Text {
 }
 
 fn read_entries(text: Str) -> List<Entry> {
+  lines = writing.lines(text)
+  if lines.find_where(has_mistyped_colon) is some(index) { fail Mistake.mistyped_colon(index + 1) }
+
   var entries = List<Entry>()
-  for index, content in writing.lines(text) {
+  for index, content in lines {
     line = index + 1
-    seen = writing.visible(content)
-    if seen.is_empty() or seen.starts_with("#") { continue }
+    if not lists_a_skill(content) { continue }
     if entries.size == max_skills { fail Mistake.too_many_skills(line) }
 
     (before, after) = content.cut(':')
@@ -93,6 +98,24 @@ fn read_entries(text: Str) -> List<Entry> {
 
   if entries.is_empty() { fail Mistake.no_skills }
   entries
+}
+
+// Every line does, unless it's blank or a comment.
+fn lists_a_skill(content: Str) -> Bool {
+  seen = writing.visible(content)
+  not seen.is_empty() and not seen.starts_with("#")
+}
+
+// Such a line would pass for one skill with no prerequisites.
+fn has_mistyped_colon(content: Str) -> Bool {
+  if content.has(':') { return false }
+  has_other_mark = content.has(';') or content.contains("：") or has_tab_between_text(content)
+  has_other_mark and lists_a_skill(content)
+}
+
+fn has_tab_between_text(content: Str) -> Bool {
+  content.has('\t')
+    and content.split('\t').filter(cell => not writing.tidy(cell).is_empty()).size > 1
 }
 
 fn read_name(written: Str, line: Int) -> Text {
