@@ -1,33 +1,9 @@
 # Notes
 
 ## Open questions
-- **Must every set be held?** The spec says that the sets are enumerated as bit masks, each is held
-  as a word, and they're filtered, so that method is kept. It's taken to allow a 16-bit word for each
-  set, with the skills that a run of neighboring sets shares held once for the run. Counting the sets
-  without holding them, as census.stet does to plan the list, would give the same answers in a
-  fraction of the memory and with no need for a limit, but it isn't the spec's method.
-- **What is the "stated limit"?** It's taken to be a limit on the number of skill sets: ten million,
-  unless `--limit` gives another. A list of skills that has more is refused, since leaving some sets
-  out would misplace the children who match them.
-- **Should a class be saved between runs?** The spec doesn't ask for it, so the program writes no
-  file, and Ctrl-C or a closed terminal loses the whole sitting. The same typed lines always lead to
-  the same quiz, so they can be kept and played again, but only on the same list. With one skill
-  added, a replay credited a child with a skill that was never tested, and dropped the next child.
-  Saving each verdict under its skill's name would end both risks.
-- **Who "can learn together"?** Children who are all ready for one skill. There's only one teacher,
-  so each child is put in just one group. The largest group is formed first, which keeps the groups
-  few, though not always the fewest possible: 52 of 100 random classes of 25 on arithmetic.txt could
-  have had fewer. A search could find the fewest, but the first group might then not be the largest.
-- **What about a slip or a lucky guess?** A verdict is taken as true until it's taken back. Knowing
-  a skill counts as knowing its prerequisites, and lacking one as lacking all that builds on it. So
-  nothing can show a verdict to be wrong. With one wrong verdict each, a third of random children on
-  arithmetic.txt were grouped for a skill that didn't suit them. Asking again about the prerequisites
-  of a child's lesson would catch some of those, at the cost of more questions.
 - **Is the full-width semicolon `；` a semicolon?** It's taken to be one of the other marks that aren't
   guessed at, so `加法；数数` is one skill with no prerequisites. A keyboard that types `：` gives it
   when Shift is missed, so it may be worth refusing too.
-- **Should a stray answer be taken for a name?** When a name is asked for, anything but a command
-  adds a child, even `sí` or `y7`, and `u` takes it back. The alternative is to confirm each new name.
 
 ## Rules that must always hold
 1. Every set of skills that respects the prerequisites is considered, once, and no other set is. If
@@ -62,3 +38,12 @@
 - A child whose quiz wasn't finished is still grouped, if some skill is certain to suit them. The
   report names the skills that aren't settled, and each child who is in no group.
 - If standard input fails, the report on the verdicts so far is still printed.
+
+The owner has decided these:
+- Every set is held. A 16-bit word for each, under shared high bits, meets the brief.
+- The limit is ten million sets, unless `--limit` gives another, and a list that's over it is refused.
+- Each child is in one group, and the largest group is formed first, even if that makes more groups.
+- A verdict is taken as true until it's taken back, and nothing is asked twice.
+- At the prompt for a name, anything but a command is a name, with no confirming. The next question
+  shows it, and `u` takes it back.
+- A class is to be saved between runs, but in a later ticket. For now the program writes no file.
