@@ -1,9 +1,9 @@
 # Notes
 
 ## Open questions
-- **Is the full-width semicolon `；` a semicolon?** It's taken to be one of the other marks that aren't
-  guessed at, so `加法；数数` is one skill with no prerequisites. A keyboard that types `：` gives it
-  when Shift is missed, so it may be worth refusing too.
+- **Should an entry that's "quietly left out" also leave the class file?** It's taken to stay there,
+  since it may count again after the next edit of the skills. It goes when the entry before it is
+  taken back.
 
 ## Rules that must always hold
 1. Every set of skills that respects the prerequisites is considered, once, and no other set is. If
@@ -19,6 +19,12 @@
 7. What I say about one child never changes another child's result.
 8. If I put a semicolon, a full-width colon or a tab in place of a line's only colon, between a skill
    and its prerequisites, I'm told which line it is before any child is tested.
+9. However the program stops, even killed while saving, reopening with the same list gives every
+   child exactly as at the last thing printed, or with just my next change made too.
+10. A saved entry only ever counts for the child and skill it was given for. None that still matters
+    is dropped unless I ask.
+11. Noting a learned skill changes only that skill and what it builds on, for that child alone, and
+    `u` restores exactly the earlier possibilities.
 
 ## Other rules that a user would notice
 - Skills keep the file's order, except that one moves down until it follows its prerequisites. The
@@ -34,16 +40,25 @@
 - A child's name can have a comma. The groups then show it in quotes, as in `"Quispe, Ana", Rosa`,
   and so too a name that begins with a quote.
 - A verdict on a skill that's already settled is refused, whether or not it agrees.
-- `u` for a child with no verdicts takes back the name. It never reaches another child's verdicts.
+- `u` for a child with no entries takes back the name. It never reaches another child's entries.
+- `+` is only a command before a number, so `+` alone and `+ Add` are names, as `y Add` is.
 - A child whose quiz wasn't finished is still grouped, if some skill is certain to suit them. The
   report names the skills that aren't settled, and each child who is in no group.
 - If standard input fails, the report on the verdicts so far is still printed.
+- In the class file, the word before the colon matches whatever its case or spacing, and lines end as
+  they do in the list of skills. There are no comments. A child's name that couldn't be typed, such as
+  `y`, and an entry with no skill or with a control character, are bad lines and not stale ones.
+- A class file that isn't UTF-8 is one that can't be read, and a read-only one is refused at the start.
+- The class file isn't made or touched if the list of skills is refused.
+- A save writes the whole file afresh, with each skill spelled as in today's list and a blank line
+  between children. A `Dropped for` line spells the skill as the file did.
 
 The owner has decided these:
 - Every set is held. A 16-bit word for each, under shared high bits, meets the brief.
 - The limit is ten million sets, unless `--limit` gives another, and a list that's over it is refused.
 - Each child is in one group, and the largest group is formed first, even if that makes more groups.
-- A verdict is taken as true until it's taken back, and nothing is asked twice.
+- A verdict is taken as true until it's taken back or the skill is noted as learned, and nothing is
+  asked twice.
 - At the prompt for a name, anything but a command is a name, with no confirming. The next question
   shows it, and `u` takes it back.
-- A class is to be saved between runs, but in a later ticket. For now the program writes no file.
+- The full-width semicolon `；` is a mark that isn't guessed at, so `加法；数数` is one skill.
