@@ -3,10 +3,10 @@ import ./catalog { Catalog }
 import ./consistent { lists_consistent }
 import ./curriculum { Curriculum }
 import ./placement { Placement }
-import ./possibilities { Possibilities, Verdict, allowed }
+import ./possibilities { Possibilities, Entry, allowed }
 import ./writing
 
-pub data Pupil { name: Text, verdicts: List<Verdict>, placement: Placement }
+pub data Pupil { name: Text, entries: List<Entry>, placement: Placement }
 
 // `possibilities` are those of the pupil at the position `current`. `positions` has each pupil's
 // position under the key of their name.
@@ -19,14 +19,14 @@ pub type Classroom {
 }
   claim lists_consistent(@possibilities.all(), @curriculum.prerequisites)
   claim if @current is some(at) {
-    0 <= at < @pupils.size and @possibilities.verdicts == @pupils[at].verdicts
+    0 <= at < @pupils.size and @possibilities.entries == @pupils[at].entries
   } else {
-    @possibilities.verdicts.is_empty()
+    @possibilities.entries.is_empty()
   }
-  // Each pupil is placed by their own verdicts, as they stand now, and by nothing else.
+  // Each pupil is placed by their own entries, as they stand now, and by nothing else.
   claim every pupil in @pupils {
     pupil.placement.describes(
-      allowed(@possibilities.all(), pupil.verdicts),
+      allowed(@possibilities.all(), pupil.entries),
       @curriculum.prerequisites,
     )
   }
@@ -45,10 +45,10 @@ pub spec fn keeps_the_others(before: Classroom, after: Classroom) -> Bool {
   every at, pupil in before.pupils { at == before.current or after.pupils.has(pupil) }
 }
 
-// The same pupil is called up and has these verdicts, and nobody else has changed.
-pub spec fn changes_verdicts(before: Classroom, after: Classroom, verdicts: [Verdict]) -> Bool {
+// The same pupil is called up and has these entries, and nobody else has changed.
+pub spec fn changes_entries(before: Classroom, after: Classroom, entries: [Entry]) -> Bool {
   after.current == before.current
-    and after.possibilities.verdicts == verdicts
+    and after.possibilities.entries == entries
     and after.pupils.size == before.pupils.size
     and every at, pupil in before.pupils {
       if at == before.current {
@@ -70,7 +70,7 @@ pub spec fn calls_up(before: Classroom, after: Classroom, name: Str) -> Bool {
       at == before.pupils.size
         and after.pupils == before.pupils + [after.pupils[at]]
         and after.pupils[at].name == name
-        and after.pupils[at].verdicts.is_empty()
+        and after.pupils[at].entries.is_empty()
     }
 }
 
@@ -83,7 +83,7 @@ pub fn Classroom.new(take curriculum: Curriculum, take catalog: Catalog) -> Clas
 
 pub fn Classroom.current_pupil(self) -> read Pupil? { @pupils[try @current] }
 
-// A new name joins the class, and one that's already there carries on from its verdicts.
+// A new name joins the class, and one that's already there carries on from its entries.
 pub fn Classroom.call_up(edit self, name: Str) {
   claim calls_up(old self, self, name)
 
@@ -94,43 +94,43 @@ pub fn Classroom.call_up(edit self, name: Str) {
   position = @positions.get_or_insert(writing.name_key(name), @pupils.size)
   @current = position
   if position < @pupils.size {
-    for at, verdict in @pupils[position].verdicts {
+    for at, entry in @pupils[position].entries {
       invariant @possibilities.all() == (old @possibilities).all()
-      invariant @possibilities.verdicts == @pupils[position].verdicts[..at]
+      invariant @possibilities.entries == @pupils[position].entries[..at]
 
-      @possibilities.record(verdict)
+      @possibilities.record(entry)
     }
   } else {
     placement = Placement.of(@possibilities, @curriculum.prerequisites)
-    @pupils.push(Pupil { name, verdicts: [], placement })
+    @pupils.push(Pupil { name, entries: [], placement })
   }
 }
 
-pub fn Classroom.record(edit self, verdict: Verdict) {
-  claim changes_verdicts(old self, self, old @possibilities.verdicts + [verdict])
+pub fn Classroom.record(edit self, entry: Entry) {
+  claim changes_entries(old self, self, old @possibilities.entries + [entry])
 
   position = @position()
-  @possibilities.record(verdict)
-  @pupils[position].verdicts.push(verdict)
+  @possibilities.record(entry)
+  @pupils[position].entries.push(entry)
   @pupils[position].placement = Placement.of(@possibilities, @curriculum.prerequisites)
 }
 
-// Returns none if the current pupil has no verdicts.
-pub fn Classroom.take_back(edit self) -> Verdict? {
-  spec given = old @possibilities.verdicts
-  claim result == given.last() and changes_verdicts(old self, self, given[..max(given.size - 1, 0)])
+// Returns none if the current pupil has no entries.
+pub fn Classroom.take_back(edit self) -> Entry? {
+  spec given = old @possibilities.entries
+  claim result == given.last() and changes_entries(old self, self, given[..max(given.size - 1, 0)])
   claim if result is none { @pupils == old @pupils }
 
   position = try @current
-  verdict = try @possibilities.take_back()
-  _ = @pupils[position].verdicts.pop()
+  entry = try @possibilities.take_back()
+  _ = @pupils[position].entries.pop()
   @pupils[position].placement = Placement.of(@possibilities, @curriculum.prerequisites)
-  verdict
+  entry
 }
 
-// This is for a name that was mistyped, so the pupil mustn't have any verdicts to lose.
+// This is for a name that was mistyped, so the pupil mustn't have any entries to lose.
 pub fn Classroom.remove_current_pupil(edit self) {
-  require @possibilities.verdicts.is_empty()
+  require @possibilities.entries.is_empty()
   claim old @current is some(at) and @pupils == (old @pupils).without(at) and @current is none
 
   removed = @current.take() else panic("nobody is called up")

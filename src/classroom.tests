@@ -7,7 +7,7 @@ type Child = ana | luis | killa
 type Step = call_up(Child) | answer(Bool) | take_back
 
 fn Classroom.answer(edit self, is_known: Bool) {
-  if @possibilities.question() is some(skill) { @record(Verdict { skill, is_known }) }
+  if @possibilities.question() is some(skill) { @record(Entry.of_verdict(skill, is_known)) }
 }
 
 fn Classroom.take_step(edit self, step: Step) {
@@ -50,7 +50,7 @@ test "a mistyped name can be removed" {
 
   classroom.call_up("Anna")
   classroom.call_up("Ana")
-  expect classroom.pupils.map(pupil => (pupil.name, pupil.verdicts.size))
+  expect classroom.pupils.map(pupil => (pupil.name, pupil.entries.size))
     == [("Ana", 1), ("Anna", 0)]
   expect classroom.current == 0
 }

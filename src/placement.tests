@@ -1,12 +1,12 @@
 import ./catalog { Catalog }
-import ./possibilities { Verdict }
+import ./possibilities { Entry }
 
 // Skills 1 and 2 need skill 0, and skill 3 needs both of them.
 const diamond: List<SkillSet> = [0, 0b0001, 0b0001, 0b0110]
 
-fn after(verdicts: [(skills.Skill, Bool)]) -> Placement {
+fn after(entries: [(skills.Skill, Bool)]) -> Placement {
   var possibilities = Possibilities.new(Catalog.of(diamond, 100))
-  for (skill, is_known) in verdicts { possibilities.record(Verdict { skill, is_known }) }
+  for (skill, is_known) in entries { possibilities.record(Entry.of_verdict(skill, is_known)) }
   Placement.of(possibilities, diamond)
 }
 

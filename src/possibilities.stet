@@ -1,7 +1,7 @@
-// The skill sets that one child might still have, given the verdicts so far.
+// The skill sets that one child might still have, given the entries so far.
 //
-// The catalog never changes. The verdicts are a filter on it, so taking one back only drops that
-// verdict and its tally.
+// The catalog never changes. The entries make a filter on it, so taking one back only drops that
+// entry, with its filter and its tally.
 part proofs/verdicts
 
 import ./catalog { Catalog, Filter }
@@ -11,50 +11,61 @@ import ./tally { Tally, count_having }
 // A tally is only remembered if it's drawn from at least one in this many of all the sets.
 const remembered_share = 256
 
-pub data Verdict { skill: Skill, is_known: Bool }
+pub type Kind = yes | no
 
-pub inline fn Verdict.allows(self, set: SkillSet) -> Bool { has(set, @skill) == @is_known }
+// One thing that the teacher has said about a child.
+pub data Entry { kind: Kind, skill: Skill }
 
-// `tallies[n]` is of the sets that the first n verdicts allow. Children start with the same
-// questions, which are the slow ones, so those tallies are `remembered` from one child to the next.
+pub fn Entry.of_verdict(skill: Skill, is_known: Bool) -> Entry {
+  Entry { kind: if is_known { :yes } else { :no }, skill }
+}
+
+pub inline fn Entry.is_known(self) -> Bool { @kind is not :no }
+
+pub inline fn Entry.allows(self, set: SkillSet) -> Bool { has(set, @skill) == @is_known() }
+
+// `filters[n]` passes the sets that the first n entries allow, and `tallies[n]` is of those sets.
+// Children start with the same questions, which are the slow ones, so those tallies are
+// `remembered` from one child to the next.
 pub type Possibilities {
   catalog: Catalog,
   remembered: Map<Filter, Tally>,
+  filters: List<Filter>,
   tallies: List<Tally>,
-  pub readonly verdicts: List<Verdict>,
+  pub readonly entries: List<Entry>,
 }
-  claim @tallies.size == @verdicts.size + 1
+  claim @tallies.size == @entries.size + 1 and @filters.size == @entries.size + 1
   claim every n, tally in @tallies {
-    tally.total > 0 and tally.describes(allowed(@catalog.sets(), @verdicts[..n]))
+    tally.total > 0 and tally.describes(allowed(@catalog.sets(), @entries[..n]))
+  }
+  claim every n, filter in @filters {
+    filter.is_valid() and filter.passing(@catalog.sets()) == allowed(@catalog.sets(), @entries[..n])
   }
   claim every filter, tally in @remembered { tally.describes(filter.passing(@catalog.sets())) }
 
-pub spec fn all_allow(verdicts: [Verdict], set: SkillSet) -> Bool {
-  every verdict in verdicts { verdict.allows(set) }
-}
-
-// The sets that agree with every one of the verdicts.
-pub spec fn allowed(sets: [SkillSet], verdicts: [Verdict]) -> List<SkillSet> {
-  sets.filter(set => all_allow(verdicts, set))
+// The sets that the entries leave, when each is applied in turn.
+pub spec fn allowed(sets: [SkillSet], entries: [Entry]) -> List<SkillSet> {
+  last = entries.last() else return sets
+  allowed(sets, entries[..entries.size - 1]).filter(set => last.allows(set))
 }
 
 // Every set, whether or not it's been ruled out.
 pub spec fn Possibilities.all(self) -> List<SkillSet> { @catalog.sets() }
 
-pub spec fn Possibilities.remaining(self) -> List<SkillSet> { allowed(@all(), @verdicts) }
+pub spec fn Possibilities.remaining(self) -> List<SkillSet> { allowed(@all(), @entries) }
 
 pub fn Possibilities.new(take catalog: Catalog) -> Possibilities {
   proved require catalog.sets().size > 0
-  claim result.all() == (old catalog).sets() and result.verdicts.is_empty()
+  claim result.all() == (old catalog).sets() and result.entries.is_empty()
 
   tally = catalog.tally(Filter {})
-  Possibilities { catalog, remembered: Map(), tallies: [tally], verdicts: [] }
+  Possibilities { catalog, remembered: Map(), filters: [Filter {}], tallies: [tally], entries: [] }
 }
 
 pub fn Possibilities.tally(self) -> Tally {
   claim result.total > 0 and result.describes(@remaining())
 
-  @tallies[@verdicts.size]
+  @tallies[@entries.size]
 }
 
 // The question comes from the tally, so this ties it to the sets themselves.
@@ -85,75 +96,70 @@ pub spec fn imbalance(sets: [SkillSet], skill: Skill) -> Int {
 }
 
 // The skill has to be open, so a verdict always rules something out, and never everything.
-pub fn Possibilities.record(edit self, verdict: Verdict) {
-  require @tally().is_open(verdict.skill)
-  claim @verdicts == old @verdicts + [verdict]
+pub fn Possibilities.record(edit self, entry: Entry) {
+  require @tally().is_open(entry.skill)
+  claim @entries == old @entries + [entry]
   claim @all() == (old self).all()
-  claim @remaining() == (old self).remaining().filter(set => verdict.allows(set))
-  claim @tallies[..@verdicts.size] == old @tallies
+  claim @remaining() == (old self).remaining().filter(set => entry.allows(set))
+  claim @tallies[..@entries.size] == old @tallies
   claim every set: SkillSet {
-    @remaining().has(set) == ((old self).remaining().has(set) and verdict.allows(set))
+    @remaining().has(set) == ((old self).remaining().has(set) and entry.allows(set))
   }
 
-  proof one_more_verdict(@all(), @verdicts, verdict)
-  proof verdict_splits(@remaining(), verdict)
-  having = @tally_having(verdict.skill)
-  @tallies.push(if verdict.is_known { having } else { @tally().without(having) })
-  @verdicts.push(verdict)
+  proof verdict_splits(@remaining(), entry)
+  filter = @filters[@entries.size]
+
+  // The count of the sets that have the skill serves for either verdict.
+  having = @count(narrowed(filter, Entry { ..entry, kind: :yes }))
+  @tallies.push(if entry.is_known() { having } else { @tally().without(having) })
+  @filters.push(narrowed(filter, entry))
+  @entries.push(entry)
 }
 
-// Counts the remaining sets that have this skill. That serves for either verdict on it.
-fn Possibilities.tally_having(edit self, skill: Skill) -> Tally {
-  proved require count_having(@remaining(), skill) > 0
-  claim result.describes((old self).remaining().filter(set => has(set, skill)))
-  claim @all() == (old self).all() and @tallies == old @tallies and @verdicts == old @verdicts
+fn Possibilities.count(edit self, filter: Filter) -> Tally {
+  proved require filter.is_valid()
+  claim result.describes(filter.passing(@all()))
+  claim @all() == (old self).all() and @entries == old @entries
+  claim @filters == old @filters and @tallies == old @tallies
 
-  filter = filter_for(@verdicts, skill)
-  proof passes_those_having(@all(), @verdicts, skill, filter)
   if @tally().total < @tallies[0].total / remembered_share { return @catalog.tally(filter) }
   @remembered.get_or_insert_by(filter, () => @catalog.tally(filter))
 }
 
-// Returns a filter for the sets that agree with the verdicts and have the skill, if any does.
-fn filter_for(verdicts: [Verdict], skill: Skill) -> Filter {
-  claim stands_for(result, verdicts, skill)
-
-  var filter = Filter { asked: only(skill), known: only(skill) }
-  for verdict in verdicts {
-    spec before = filter
-    filter.asked |= only(verdict.skill)
-    filter.known |= if verdict.is_known { only(verdict.skill) } else { 0 }
-    proof adds_a_verdict(before, filter, verdict)
+fn narrowed(filter: Filter, verdict: Entry) -> Filter {
+  bit = only(verdict.skill)
+  Filter {
+    asked: filter.asked | bit,
+    known: filter.known | (if verdict.is_known() { bit } else { 0 }),
   }
-
-  filter
 }
 
-// Returns the verdict that was taken back, which is the latest.
-pub fn Possibilities.take_back(edit self) -> Verdict? {
-  claim result == (old @verdicts).last()
-  claim @verdicts == (old @verdicts)[..max(old @verdicts.size - 1, 0)]
-  claim @all() == (old self).all() and @tallies == (old @tallies)[..@verdicts.size + 1]
+// Returns the entry that was taken back, which is the latest.
+pub fn Possibilities.take_back(edit self) -> Entry? {
+  claim result == (old @entries).last()
+  claim @entries == (old @entries)[..max(old @entries.size - 1, 0)]
+  claim @all() == (old self).all() and @tallies == (old @tallies)[..@entries.size + 1]
 
-  verdict = try @verdicts.pop()
+  entry = try @entries.pop()
+  _ = @filters.pop()
   _ = @tallies.pop()
-  verdict
+  entry
 }
 
-// What remains depends only on the verdicts that stand, and not on any that were taken back.
-pub proof fn only_verdicts_matter(possibilities: Possibilities, set: SkillSet) {
+// What remains depends only on the entries that stand, and not on any that were taken back.
+pub proof fn only_entries_matter(possibilities: Possibilities, set: SkillSet) {
   claim possibilities.remaining().has(set)
-    == (possibilities.all().has(set) and all_allow(possibilities.verdicts, set))
+    == (possibilities.all().has(set) and every entry in possibilities.entries { entry.allows(set) })
 }
 
 // This is never called. It states the rule about taking back, for the prover.
-pub fn taking_back_restores(possibilities: Possibilities, verdict: Verdict) -> Possibilities {
-  require possibilities.tally().is_open(verdict.skill)
-  claim result.tally() == possibilities.tally() and result.verdicts == possibilities.verdicts
+pub fn taking_back_restores(possibilities: Possibilities, entry: Entry) -> Possibilities {
+  require possibilities.tally().is_open(entry.skill)
+  claim result.tally() == possibilities.tally() and result.entries == possibilities.entries
   claim result.remaining() == possibilities.remaining()
 
   var after = copy possibilities
-  after.record(verdict)
+  after.record(entry)
   _ = after.take_back()
   after
 }

@@ -8,15 +8,15 @@ test "it agrees with a stack of filtered copies" (steps: List<Step>) {
   var possibilities = Possibilities.new(Catalog.of(prerequisites, 200))
   var copies: List<List<SkillSet>> = [consistent.all_sets(prerequisites, 200)]
   for step in steps {
-    verdict: Verdict? = match step {
-      :record(skill, is_known) => Verdict { skill, is_known }
-      :answer(is_known) => Verdict { skill: possibilities.question() else 0, is_known }
+    entry: Entry? = match step {
+      :record(skill, is_known) => Entry.of_verdict(skill, is_known)
+      :answer(is_known) => Entry.of_verdict(possibilities.question() else 0, is_known)
       :take_back => none
     }
 
-    if verdict is some(given) {
+    if entry is some(given) {
       latest = copies[copies.size - 1]
-      kept = latest.filter(set => skills.members(set).has(given.skill) == given.is_known)
+      kept = latest.filter(set => skills.members(set).has(given.skill) == given.is_known())
       is_open = 0 < kept.size < latest.size
       expect possibilities.tally().is_open(given.skill) == is_open
       if is_open {
@@ -37,7 +37,7 @@ test "verdicts are taken back latest first" {
   // Skills 0 to 38 are a chain, and 39 stands alone.
   prerequisites = List.filled_by(39, skill => (u64(1) << skill) / 2) + [u64(0)]
   var possibilities = Possibilities.new(Catalog.of(prerequisites, 80))
-  (first, second) = (Verdict { skill: 39, is_known: true }, Verdict { skill: 0, is_known: false })
+  (first, second) = (Entry { kind: :yes, skill: 39 }, Entry { kind: :no, skill: 0 })
   possibilities.record(first)
   possibilities.record(second)
   expect possibilities.tally() == Tally.of([1 << 39])
@@ -49,12 +49,12 @@ test "verdicts are taken back latest first" {
 
 test "a remembered tally serves another child, whatever the verdict or the order" {
   var possibilities = Possibilities.new(Catalog.of([0, 0, 0, 0b011], 10))
-  possibilities.record(Verdict { skill: 0, is_known: true })
-  possibilities.record(Verdict { skill: 1, is_known: true })
+  possibilities.record(Entry { kind: :yes, skill: 0 })
+  possibilities.record(Entry { kind: :yes, skill: 1 })
   while possibilities.take_back() is not none {}
 
-  possibilities.record(Verdict { skill: 1, is_known: true })
-  possibilities.record(Verdict { skill: 0, is_known: false })
+  possibilities.record(Entry { kind: :yes, skill: 1 })
+  possibilities.record(Entry { kind: :no, skill: 0 })
   expect possibilities.tally() == Tally.of([0b010, 0b110])
   expect possibilities.remembered.size == 3
 }

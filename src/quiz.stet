@@ -1,7 +1,7 @@
 // The conversation with the teacher. It takes her commands and returns text, and uses no ports.
-import ./classroom { Classroom, calls_up, changes_verdicts, keeps_the_others }
+import ./classroom { Classroom, calls_up, changes_entries, keeps_the_others }
 import ./command { Command }
-import ./possibilities { Verdict, is_best_question, is_open }
+import ./possibilities { Entry, is_best_question, is_open }
 import ./report
 import ./skills { Skill, SkillSet, max_skills }
 import ./tally { count_having }
@@ -15,18 +15,18 @@ pub type Quiz { classroom: Classroom, question: Skill? = none, pub readonly is_o
   }
   claim every method { keeps_the_others(old @classroom, @classroom) }
 
-// The sets that agree with the verdicts on the pupil who is called up.
+// The sets that are left by the entries of the pupil who is called up.
 spec fn Quiz.remaining(self) -> List<SkillSet> { @classroom.possibilities.remaining() }
 
-spec fn Quiz.verdicts(self) -> [Verdict] { @classroom.possibilities.verdicts }
+spec fn Quiz.entries(self) -> [Entry] { @classroom.possibilities.entries }
 
 // There's a question, unless every skill is settled.
 spec fn Quiz.asks_on(self) -> Bool {
   (@question is none) == every skill in 0..max_skills { not is_open(@remaining(), skill) }
 }
 
-spec fn Quiz.has_recorded(self, before: Quiz, verdict: Verdict) -> Bool {
-  changes_verdicts(before.classroom, @classroom, before.verdicts() + [verdict]) and @asks_on()
+spec fn Quiz.has_recorded(self, before: Quiz, entry: Entry) -> Bool {
+  changes_entries(before.classroom, @classroom, before.entries() + [entry]) and @asks_on()
 }
 
 spec fn Quiz.has_same_class(self, before: Quiz) -> Bool {
@@ -40,17 +40,17 @@ spec fn Quiz.is_as(self, before: Quiz) -> Bool {
 // What each command does. None has any other effect on the class or the question.
 spec fn Quiz.follows(self, before: Quiz, typed: Command) -> Bool {
   is_asking = before.question is not none
-  given = before.verdicts()
+  given = before.entries()
   match typed {
     :verdict(is_known) if before.question is some(skill) =>
-      @has_recorded(before, Verdict { skill, is_known })
+      @has_recorded(before, Entry.of_verdict(skill, is_known))
     :verdict_on(number, is_known)
       if is_asking
         and 1 <= number <= before.classroom.curriculum.names.size
         and is_open(before.remaining(), number - 1) =>
-          @has_recorded(before, Verdict { skill: number - 1, is_known })
+          @has_recorded(before, Entry.of_verdict(number - 1, is_known))
     :undo if given.size > 0 =>
-      changes_verdicts(before.classroom, @classroom, given[..given.size - 1]) and @asks_on()
+      changes_entries(before.classroom, @classroom, given[..given.size - 1]) and @asks_on()
     :undo if before.classroom.current is some(at) =>
       @classroom.pupils == before.classroom.pupils.without(at) and @classroom.current is none
     :name(name) if not is_asking => calls_up(before.classroom, @classroom, name) and @asks_on()
@@ -113,11 +113,11 @@ pub fn Quiz.report(self) -> Text {
   "\n" + report.of_class(@classroom.curriculum, @classroom.pupils)
 }
 
-fn Quiz.record(edit self, verdict: Verdict) {
+fn Quiz.record(edit self, entry: Entry) {
   proved require @question is not none
-  claim @has_recorded(old self, verdict)
+  claim @has_recorded(old self, entry)
 
-  @classroom.record(verdict)
+  @classroom.record(entry)
   @question = @classroom.possibilities.question()
 }
 
@@ -138,7 +138,7 @@ fn Quiz.answer(edit self, is_known: Bool) -> Text {
   claim @follows(old self, :verdict(is_known))
 
   skill = @question else return no_question
-  @record(Verdict { skill, is_known })
+  @record(Entry.of_verdict(skill, is_known))
   @result_if_any()
 }
 
@@ -151,15 +151,15 @@ fn Quiz.answer_on(edit self, number: u64, is_known: Bool) -> Text {
     return "There's no skill {number}. Type l to list them.\n"
   }
 
-  verdict = Verdict { skill: Int(number) - 1, is_known }
-  if not @classroom.possibilities.tally().is_open(verdict.skill) {
-    settled = Verdict { ..verdict, is_known: skills.has(@pupil().placement.known, verdict.skill) }
-    advice = if settled == verdict { "" } else { " If that's wrong, undo with u." }
+  entry = Entry.of_verdict(Int(number) - 1, is_known)
+  if not @classroom.possibilities.tally().is_open(entry.skill) {
+    settled = Entry.of_verdict(entry.skill, skills.has(@pupil().placement.known, entry.skill))
+    advice = if settled == entry { "" } else { " If that's wrong, undo with u." }
     return "Earlier verdicts already show that {@in_words(settled)}.{advice}\n"
   }
 
-  @record(verdict)
-  "Noted: {@in_words(verdict)}.\n" + @result_if_any()
+  @record(entry)
+  "Noted: {@in_words(entry)}.\n" + @result_if_any()
 }
 
 // A pupil stays called up after the last question, so that its verdict can be taken back too.
@@ -169,14 +169,14 @@ fn Quiz.undo(edit self) -> Text {
   if @classroom.current is none { return "There's nothing to take back.\n" }
 
   name = copy @pupil_name()
-  verdict = @classroom.take_back() else {
+  entry = @classroom.take_back() else {
     @classroom.remove_current_pupil()
     @question = none
     return "{name} had no verdicts, so the name is taken back.\n"
   }
 
   @question = @classroom.possibilities.question()
-  "Taken back: {@in_words(verdict)}.\n"
+  "Taken back: {@in_words(entry)}.\n"
 }
 
 fn Quiz.pause(edit self) -> Text {
@@ -191,9 +191,9 @@ fn Quiz.result_if_any(self) -> Text {
   if @question is none { report.of_pupil(@classroom.curriculum, @pupil()) } else { "" }
 }
 
-fn Quiz.in_words(self, verdict: Verdict) -> Text {
-  verb = if verdict.is_known { "knows" } else { "doesn't know" }
-  "{@pupil_name()} {verb} \"{@skill_name(verdict.skill)}\""
+fn Quiz.in_words(self, entry: Entry) -> Text {
+  verb = if entry.is_known() { "knows" } else { "doesn't know" }
+  "{@pupil_name()} {verb} \"{@skill_name(entry.skill)}\""
 }
 
 fn Quiz.pupil(self) -> read classroom.Pupil {

@@ -5,7 +5,7 @@ fn sums() -> Curriculum {
 }
 
 fn pupil(name: Str, known: SkillSet, unsettled: SkillSet, ready: SkillSet) -> Pupil {
-  Pupil { name, verdicts: [], placement: Placement { known, unsettled, ready } }
+  Pupil { name, entries: [], placement: Placement { known, unsettled, ready } }
 }
 
 test "the report has each pupil, and then the groups and whoever is in none" {
