@@ -78,7 +78,8 @@ pub fn Classroom.new(take curriculum: Curriculum, take catalog: Catalog) -> Clas
   proved require lists_consistent(catalog.sets(), curriculum.prerequisites)
   claim result.curriculum == old curriculum and result.pupils.is_empty()
 
-  Classroom { curriculum, possibilities: Possibilities.new(catalog) }
+  possibilities = Possibilities.new(catalog, curriculum.prerequisites)
+  Classroom { curriculum, possibilities }
 }
 
 pub fn Classroom.current_pupil(self) -> read Pupil? { @pupils[try @current] }

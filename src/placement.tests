@@ -5,7 +5,7 @@ import ./possibilities { Entry }
 const diamond: List<SkillSet> = [0, 0b0001, 0b0001, 0b0110]
 
 fn after(entries: [(skills.Skill, Bool)]) -> Placement {
-  var possibilities = Possibilities.new(Catalog.of(diamond, 100))
+  var possibilities = Possibilities.new(Catalog.of(diamond, 100), diamond)
   for (skill, is_known) in entries { possibilities.record(Entry.of_verdict(skill, is_known)) }
   Placement.of(possibilities, diamond)
 }

@@ -5,19 +5,22 @@
 part proofs/verdicts
 
 import ./catalog { Catalog, Filter }
+import ./consistent { lists_consistent }
+import ./implications { Implications }
 import ./skills { Skill, SkillSet, has, max_skills, only }
 import ./tally { Tally, count_having }
 
 // A tally is only remembered if it's drawn from at least one in this many of all the sets.
 const remembered_share = 256
 
-pub type Kind = yes | no
+// `yes` and `no` are verdicts.
+pub type Kind = yes | no | learned
 
 // One thing that the teacher has said about a child.
 pub data Entry { kind: Kind, skill: Skill }
 
-pub fn Entry.of_verdict(skill: Skill, is_known: Bool) -> Entry {
-  Entry { kind: if is_known { :yes } else { :no }, skill }
+pub fn Entry.of_verdict(skill: Skill, is_yes: Bool) -> Entry {
+  Entry { kind: if is_yes { :yes } else { :no }, skill }
 }
 
 pub inline fn Entry.is_known(self) -> Bool { @kind is not :no }
@@ -29,11 +32,13 @@ pub inline fn Entry.allows(self, set: SkillSet) -> Bool { has(set, @skill) == @i
 // `remembered` from one child to the next.
 pub type Possibilities {
   catalog: Catalog,
+  implications: Implications,
   remembered: Map<Filter, Tally>,
   filters: List<Filter>,
   tallies: List<Tally>,
   pub readonly entries: List<Entry>,
 }
+  claim every set: SkillSet { @catalog.sets().has(set) == @implications.allows(set) }
   claim @tallies.size == @entries.size + 1 and @filters.size == @entries.size + 1
   claim every n, tally in @tallies {
     tally.total > 0 and tally.describes(allowed(@catalog.sets(), @entries[..n]))
@@ -46,7 +51,44 @@ pub type Possibilities {
 // The sets that the entries leave, when each is applied in turn.
 pub spec fn allowed(sets: [SkillSet], entries: [Entry]) -> List<SkillSet> {
   last = entries.last() else return sets
-  allowed(sets, entries[..entries.size - 1]).filter(set => last.allows(set))
+  before = allowed(sets, entries[..entries.size - 1])
+  if last.kind is :learned {
+    sets.filter(set => suits_lesson(sets, before, last.skill, set))
+  } else {
+    before.filter(set => last.allows(set))
+  }
+}
+
+// The set has the learned skill and all that it builds on, and agrees with whatever was settled
+// `before` about the other skills.
+pub spec fn suits_lesson(
+  all: [SkillSet],
+  before: [SkillSet],
+  learned: Skill,
+  set: SkillSet,
+) -> Bool {
+  every skill in 0..max_skills {
+    if builds_on(all, learned, skill) or is_known(before, skill) {
+      has(set, skill)
+    } else {
+      not is_lacking(before, skill) or not has(set, skill)
+    }
+  }
+}
+
+// No set has the skill without the `other`. So a skill counts as building on itself.
+pub spec fn builds_on(all: [SkillSet], skill: Skill, other: Skill) -> Bool {
+  every set in all {
+    if has(set, skill) { has(set, other) }
+  }
+}
+
+pub spec fn is_known(sets: [SkillSet], skill: Skill) -> Bool {
+  every set in sets { has(set, skill) }
+}
+
+pub spec fn is_lacking(sets: [SkillSet], skill: Skill) -> Bool {
+  every set in sets { not has(set, skill) }
 }
 
 // Every set, whether or not it's been ruled out.
@@ -54,12 +96,22 @@ pub spec fn Possibilities.all(self) -> List<SkillSet> { @catalog.sets() }
 
 pub spec fn Possibilities.remaining(self) -> List<SkillSet> { allowed(@all(), @entries) }
 
-pub fn Possibilities.new(take catalog: Catalog) -> Possibilities {
-  proved require catalog.sets().size > 0
+pub fn Possibilities.new(take catalog: Catalog, prerequisites: [SkillSet]) -> Possibilities {
+  require prerequisites.size <= max_skills
+  proved require every skill, needs in prerequisites { needs < only(skill) }
+  proved require lists_consistent(catalog.sets(), prerequisites)
   claim result.all() == (old catalog).sets() and result.entries.is_empty()
 
   tally = catalog.tally(Filter {})
-  Possibilities { catalog, remembered: Map(), filters: [Filter {}], tallies: [tally], entries: [] }
+  implications = Implications.of(prerequisites)
+  Possibilities {
+    catalog,
+    implications,
+    remembered: Map(),
+    filters: [Filter {}],
+    tallies: [tally],
+    entries: [],
+  }
 }
 
 pub fn Possibilities.tally(self) -> Tally {
@@ -95,25 +147,66 @@ pub spec fn imbalance(sets: [SkillSet], skill: Skill) -> Int {
   (2 * count_having(sets, skill) - sets.size).abs()
 }
 
-// The skill has to be open, so a verdict always rules something out, and never everything.
+// A verdict is on an open skill, so it always rules something out, and never everything. A skill
+// can be learned if it's listed, and isn't known yet.
+pub fn Possibilities.can_record(self, entry: Entry) -> Bool {
+  tally = @tally()
+  if entry.kind is not :learned { return tally.is_open(entry.skill) }
+  has(@implications.all, entry.skill) and tally.having[entry.skill] < tally.total
+}
+
 pub fn Possibilities.record(edit self, entry: Entry) {
-  require @tally().is_open(entry.skill)
+  require @can_record(entry)
+  spec before = (old self).remaining()
   claim @entries == old @entries + [entry]
   claim @all() == (old self).all()
-  claim @remaining() == (old self).remaining().filter(set => entry.allows(set))
   claim @tallies[..@entries.size] == old @tallies
-  claim every set: SkillSet {
-    @remaining().has(set) == ((old self).remaining().has(set) and entry.allows(set))
+  claim if entry.kind is not :learned {
+    @remaining() == before.filter(set => entry.allows(set)) and every set: SkillSet {
+      @remaining().has(set) == (before.has(set) and entry.allows(set))
+    }
   }
 
-  proof verdict_splits(@remaining(), entry)
-  filter = @filters[@entries.size]
+  // A lesson makes its skill known, with what that builds on, and leaves each other one as it was.
+  claim if entry.kind is :learned {
+    every skill in 0..max_skills {
+      if builds_on(@all(), entry.skill, skill) {
+        is_known(@remaining(), skill)
+      } else {
+        is_known(@remaining(), skill) == is_known(before, skill)
+          and is_lacking(@remaining(), skill) == is_lacking(before, skill)
+      }
+    }
+  }
 
-  // The count of the sets that have the skill serves for either verdict.
-  having = @count(narrowed(filter, Entry { ..entry, kind: :yes }))
-  @tallies.push(if entry.is_known() { having } else { @tally().without(having) })
-  @filters.push(narrowed(filter, entry))
+  (filter, tally) = if entry.kind is :learned {
+    @after_lesson(entry.skill)
+  } else {
+    @after_verdict(entry)
+  }
+
+  @filters.push(filter)
+  @tallies.push(tally)
   @entries.push(entry)
+}
+
+// The count of the sets that have the skill serves for either verdict.
+fn Possibilities.after_verdict(edit self, verdict: Entry) -> (Filter, Tally) {
+  proof verdict_splits(@remaining(), verdict)
+  filter = @filters[@entries.size]
+  having = @count(narrowed(filter, Entry { ..verdict, kind: :yes }))
+  (narrowed(filter, verdict), if verdict.is_known() { having } else { @tally().without(having) })
+}
+
+// This starts from all that's settled, since a skill that was only lacking for want of the learned
+// one still is.
+fn Possibilities.after_lesson(edit self, learned: Skill) -> (Filter, Tally) {
+  tally = @tally()
+  known =
+    skills.set_where(skill => tally.having[skill] == tally.total) | @implications.below[learned]
+  lacking = skills.set_where(skill => tally.having[skill] == 0)
+  filter = Filter { asked: known | lacking, known }
+  (filter, @count(filter))
 }
 
 fn Possibilities.count(edit self, filter: Filter) -> Tally {
@@ -146,15 +239,18 @@ pub fn Possibilities.take_back(edit self) -> Entry? {
   entry
 }
 
-// What remains depends only on the entries that stand, and not on any that were taken back.
-pub proof fn only_entries_matter(possibilities: Possibilities, set: SkillSet) {
-  claim possibilities.remaining().has(set)
-    == (possibilities.all().has(set) and every entry in possibilities.entries { entry.allows(set) })
+// Until a skill is learned, what remains is just what agrees with each verdict that stands.
+pub proof fn only_verdicts_matter(possibilities: Possibilities, set: SkillSet) {
+  claim if every entry in possibilities.entries { entry.kind is not :learned } {
+    possibilities.remaining().has(set)
+      == (possibilities.all().has(set)
+        and every entry in possibilities.entries { entry.allows(set) })
+  }
 }
 
 // This is never called. It states the rule about taking back, for the prover.
 pub fn taking_back_restores(possibilities: Possibilities, entry: Entry) -> Possibilities {
-  require possibilities.tally().is_open(entry.skill)
+  require possibilities.can_record(entry)
   claim result.tally() == possibilities.tally() and result.entries == possibilities.entries
   claim result.remaining() == possibilities.remaining()
 

@@ -1,21 +1,43 @@
 import ./consistent
 import ./samples
 
-type Step = record(Skill, Bool) | answer(Bool) | take_back
+fn unasked(prerequisites: [SkillSet]) -> Possibilities {
+  Possibilities.new(Catalog.of(prerequisites, 200), prerequisites)
+}
+
+// What a child who had one of the sets has after learning the skill.
+fn with_learned(sets: [SkillSet], prerequisites: [SkillSet], learned: Skill) -> List<SkillSet> {
+  var gained = only(learned)
+  for skill, needs in reverse prerequisites {
+    if has(gained, skill) { gained |= needs }
+  }
+
+  Set.of(sets.map(set => set | gained)).keys().sorted()
+}
+
+type Step = record(Skill, Bool) | answer(Bool) | learn(Skill) | take_back
 
 test "it agrees with a stack of filtered copies" (steps: List<Step>) {
   prerequisites = samples.any_prerequisites(200)
-  var possibilities = Possibilities.new(Catalog.of(prerequisites, 200))
+  var possibilities = unasked(prerequisites)
   var copies: List<List<SkillSet>> = [consistent.all_sets(prerequisites, 200)]
   for step in steps {
     entry: Entry? = match step {
       :record(skill, is_known) => Entry.of_verdict(skill, is_known)
       :answer(is_known) => Entry.of_verdict(possibilities.question() else 0, is_known)
+      :learn(skill) => Entry { kind: :learned, skill }
       :take_back => none
     }
 
-    if entry is some(given) {
-      latest = copies[copies.size - 1]
+    latest = copies[copies.size - 1]
+    if entry is some(given) and given.kind is :learned {
+      is_new = given.skill < prerequisites.size and not latest.all(set => has(set, given.skill))
+      expect possibilities.can_record(given) == is_new
+      if is_new {
+        possibilities.record(given)
+        copies.push(with_learned(latest, prerequisites, given.skill))
+      }
+    } else if entry is some(given) {
       kept = latest.filter(set => skills.members(set).has(given.skill) == given.is_known())
       is_open = 0 < kept.size < latest.size
       expect possibilities.tally().is_open(given.skill) == is_open
@@ -36,7 +58,7 @@ test "it agrees with a stack of filtered copies" (steps: List<Step>) {
 test "verdicts are taken back latest first" {
   // Skills 0 to 38 are a chain, and 39 stands alone.
   prerequisites = List.filled_by(39, skill => (u64(1) << skill) / 2) + [u64(0)]
-  var possibilities = Possibilities.new(Catalog.of(prerequisites, 80))
+  var possibilities = unasked(prerequisites)
   (first, second) = (Entry { kind: :yes, skill: 39 }, Entry { kind: :no, skill: 0 })
   possibilities.record(first)
   possibilities.record(second)
@@ -48,7 +70,7 @@ test "verdicts are taken back latest first" {
 }
 
 test "a remembered tally serves another child, whatever the verdict or the order" {
-  var possibilities = Possibilities.new(Catalog.of([0, 0, 0, 0b011], 10))
+  var possibilities = unasked([0, 0, 0, 0b011])
   possibilities.record(Entry { kind: :yes, skill: 0 })
   possibilities.record(Entry { kind: :yes, skill: 1 })
   while possibilities.take_back() is not none {}
@@ -57,4 +79,14 @@ test "a remembered tally serves another child, whatever the verdict or the order
   possibilities.record(Entry { kind: :no, skill: 0 })
   expect possibilities.tally() == Tally.of([0b010, 0b110])
   expect possibilities.remembered.size == 3
+}
+
+test "a skill that was only lacking for want of a learned one is still lacking" {
+  // Skills 0 to 2 are a chain, and 3 stands alone.
+  var possibilities = unasked([0, 0b001, 0b010, 0])
+  possibilities.record(Entry { kind: :no, skill: 0 })
+  possibilities.record(Entry { kind: :learned, skill: 1 })
+  expect possibilities.tally() == Tally.of([0b0011, 0b1011])
+  _ = possibilities.take_back()
+  expect possibilities.tally() == Tally.of([0b0000, 0b1000])
 }
