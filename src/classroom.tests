@@ -4,7 +4,7 @@ fn empty_classroom() -> Classroom {
 }
 
 type Child = ana | luis | killa
-type Step = call_up(Child) | answer(Bool) | take_back
+type Step = call_up(Child) | answer(Bool) | learn(u8) | take_back
 
 fn Classroom.answer(edit self, is_known: Bool) {
   if @possibilities.question() is some(skill) { @record(Entry.of_verdict(skill, is_known)) }
@@ -14,6 +14,10 @@ fn Classroom.take_step(edit self, step: Step) {
   match step {
     :call_up(child) => @call_up(child.name)
     :answer(is_known) => @answer(is_known)
+    :learn(number) => {
+      entry = Entry { kind: :learned, skill: number % 5 }
+      if @possibilities.can_record(entry) { @record(entry) }
+    }
     :take_back => _ = @take_back()
   }
 }

@@ -6,6 +6,7 @@ import ./writing
 pub type Command =
   | verdict(is_known: Bool)
   | verdict_on(number: u64, is_known: Bool)  // The teacher counts skills from 1.
+  | learned(number: u64)
   | list
   | undo
   | pause
@@ -20,6 +21,7 @@ pub const help = """
     y           the pupil knows the skill
     n           the pupil doesn't know it yet
     y 7 or n 7  the same for a skill of your own choice, by its number
+    + 7         the pupil has since learned that skill
     l           list the skills, with their numbers
     u           undo this pupil's latest verdict
     p           pause this pupil, and go on to another
@@ -45,6 +47,8 @@ pub fn Command.parse(line: [u8]) -> Command {
     if digits.to_u64() is some(number) { return :verdict_on(number, is_known) }
   }
 
+  if lower.strip_prefix("+")?.trim_start().to_u64() is some(number) { return :learned(number) }
+
   match lower {
     "" => :blank
     "l" | "list" => :list
@@ -65,6 +69,8 @@ fn verdict_in(word: Str) -> Bool? {
 }
 
 expect Command.parse("n  12") == :verdict_on(12, false)
+expect Command.parse("+7") == :learned(7) and Command.parse(" +  7 ") == :learned(7)
+expect Command.parse("+") == :name("+") and Command.parse("+ Add") == :name("+ Add")
 expect Command.parse("No Li") == :name("No Li")
 expect Command.parse(" YES ") == :verdict(true)
 expect Command.parse("  Ana \t María") == :name("Ana María")

@@ -64,6 +64,91 @@ test "a whole quiz, which ends with q or with the input" with scenarios {
   })
 }
 
+test "a skill can be noted as learned, even after the result or a pause" with scenarios {
+  input = "+ 1\n?\nAna\nn 1\n+ 6\n+4\n+ 2\nl\nu\nSami\nn 2\np\n+ 2\nn\nq\n"
+  expected = """
+    5 skills, and 8 possible sets of them. Type ? for help.
+
+    Name of the next pupil? (q to finish)
+    Type a pupil's name first.
+
+    Name of the next pupil? (q to finish)
+    Type one of these, and then Enter.
+      y           the pupil knows the skill
+      n           the pupil doesn't know it yet
+      y 7 or n 7  the same for a skill of your own choice, by its number
+      + 7         the pupil has since learned that skill
+      l           list the skills, with their numbers
+      u           undo this pupil's latest verdict
+      p           pause this pupil, and go on to another
+      q           finish, and show the groups
+    When you're asked for a name, you can give an earlier pupil's to go back to them.
+
+    Name of the next pupil? (q to finish)
+    Does Ana know "Subtract"? (y/n; 4 of 8 possibilities have it)
+    Noted: Ana doesn't know "Count".
+    Ana knows 0 of 5 skills.
+      Ready to learn: Count
+
+    Name of the next pupil? (q to finish)
+    There's no skill 6. Type l to list them.
+
+    Name of the next pupil? (q to finish)
+    Noted: Ana has learned "Multiply".
+    Ana knows 3 of 5 skills.
+      Knows up to: Multiply
+      Ready to learn: Subtract
+
+    Name of the next pupil? (q to finish)
+    Earlier verdicts already show that Ana knows "Add".
+
+    Name of the next pupil? (q to finish)
+    1  Count     known
+    2  Add       known
+    3  Subtract  ready to learn
+    4  Multiply  known
+    5  Divide    not yet
+
+    Name of the next pupil? (q to finish)
+    Taken back: Ana has learned "Multiply".
+    Ana knows 0 of 5 skills.
+      Ready to learn: Count
+
+    Name of the next pupil? (q to finish)
+    Does Sami know "Subtract"? (y/n; 4 of 8 possibilities have it)
+    Noted: Sami doesn't know "Add".
+    Does Sami know "Count"? (y/n; 2 of 3 possibilities have it)
+    Sami knows at least 0 of 5 skills.
+      Not settled: Count, Subtract
+    To carry on later, type this pupil's name.
+
+    Name of the next pupil? (q to finish)
+    Noted: Sami has learned "Add".
+    Does Sami know "Subtract"? (y/n; 1 of 2 possibilities have it)
+    Sami knows 2 of 5 skills.
+      Knows up to: Add
+      Ready to learn: Subtract, Multiply
+
+    Name of the next pupil? (q to finish)
+
+    WHAT EACH PUPIL KNOWS
+    Ana knows 0 of 5 skills.
+      Ready to learn: Count
+    Sami knows 2 of 5 skills.
+      Knows up to: Add
+      Ready to learn: Subtract, Multiply
+
+    GROUPS THAT CAN LEARN TOGETHER
+    Count: Ana
+    Subtract: Sami
+
+    """
+
+  with_tool(() => {
+    expect run_command("sums", input: input) == CommandResult { stdout: expected }
+  })
+}
+
 test "each question is shown before its answer is awaited" with scenarios {
   with_tool(() => {
     process = start_command("sums")
@@ -288,6 +373,7 @@ test "a quiz on six skills matches the model" (
   // Most of the skills that are chosen have to be on the list.
   on_the_list = steps.map(step => match step {
     :choose(skill, is_known) => Step.choose(skill % 7, is_known)
+    :learn(skill) => Step.learn(skill % 7)
     else => step
   })
 

@@ -1,14 +1,16 @@
 // A model of the spec, which calls none of the program's code. A set of skills is a list of Bools,
-// and a child's possibilities are worked out afresh from the verdicts each time.
+// and a child's possibilities are worked out afresh from the entries each time.
 
 pub type Child = ana | luis | killa | inti
 pub type Skill = Int where 0 <= it < 40
-pub type Step = answer(Bool) | choose(Skill, Bool) | undo | pause | switch_to(Child)
+pub type Step = answer(Bool) | choose(Skill, Bool) | learn(Skill) | undo | pause | switch_to(Child)
+type Entry = verdict(Int, Bool) | learned(Int)
 
 pub fn Step.typed(self) -> Text {
   match self {
     :answer(is_known) => if is_known { "y\n" } else { "n\n" }
     :choose(skill, is_known) => "{if is_known { "y" } else { "n" }} {skill + 1}\n"
+    :learn(skill) => "+ {skill + 1}\n"
     :undo => "u\n"
     :pause => "p\n"
     :switch_to(child) => "p\n{child.name}\n"
@@ -19,7 +21,7 @@ pub fn Step.typed(self) -> Text {
 pub type Model {
   needs: List<List<Int>>,
   sets: List<List<Bool>>,
-  verdicts: Map<Child, List<(Int, Bool)>> = Map(),
+  entries: Map<Child, List<Entry>> = Map(),
   current: Child? = none,
   is_paused: Bool = false,
 }
@@ -40,22 +42,28 @@ pub fn Model.file(self) -> Text {
 
 pub fn Model.take_step(edit self, step: Step) {
   if step is :switch_to(next) {
-    _ = @verdicts.get_or_insert(next, [])
+    _ = @entries.get_or_insert(next, [])
     (@current, @is_paused) = (next, false)
   }
 
   child = @current else return
   match step {
     :switch_to(_) => {}
-    :answer(is_known) => if @question() is some(skill) { @verdicts[child].push((skill, is_known)) }
+    :answer(is_known) => if @question() is some(skill) {
+      @entries[child].push(:verdict(skill, is_known))
+    }
     :choose(skill, is_known) => if @question() is not none and @unsettled(child).has(skill) {
-      @verdicts[child].push((skill, is_known))
+      @entries[child].push(:verdict(skill, is_known))
+    }
+    :learn(skill) => if skill < @needs.size and not @known(child).has(skill) {
+      @entries[child].push(:learned(skill))
+      @is_paused = false
     }
     :pause => @is_paused = true
     :undo => {
       @is_paused = false
-      if @verdicts[child].pop() is none {
-        @verdicts.retain((other, _) => other != child)
+      if @entries[child].pop() is none {
+        @entries.retain((other, _) => other != child)
         @current = none
       }
     }
@@ -65,8 +73,24 @@ pub fn Model.take_step(edit self, step: Step) {
 fn Model.skills(self) -> List<Int> { List.filled_by(@needs.size, skill => skill) }
 
 fn Model.possible(self, child: Child) -> List<List<Bool>> {
-  verdicts = @verdicts[child]
-  @sets.filter(set => verdicts.all(((skill, is_known)) => set[skill] == is_known))
+  var sets = copy @sets
+  for entry in @entries[child] {
+    match entry {
+      :verdict(skill, is_known) => sets.retain(set => set[skill] == is_known)
+      :learned(skill) => sets = Set.of(sets.map(set => @with_learned(set, skill))).keys()
+    }
+  }
+
+  sets
+}
+
+// Whichever set the child had, it gains the skill and all that the skill builds on.
+fn Model.with_learned(self, set: [Bool], skill: Int) -> List<Bool> {
+  var gained = copy set
+  if set[skill] { return gained }
+  for need in @needs[skill] { gained = @with_learned(gained, need) }
+  gained[skill] = true
+  gained
 }
 
 fn having(sets: [List<Bool>], skill: Int) -> Int { sets.count(set => set[skill]) }
@@ -101,9 +125,9 @@ fn Model.ready(self, child: Child) -> List<Int> {
 }
 
 pub fn Model.report(self) -> Text {
-  if @verdicts.is_empty() { return "\nNobody was tested.\n" }
+  if @entries.is_empty() { return "\nNobody was tested.\n" }
 
-  pupils = @verdicts.keys().map(child => @about(child)).join("")
+  pupils = @entries.keys().map(child => @about(child)).join("")
   "\nWHAT EACH PUPIL KNOWS\n{pupils}\nGROUPS THAT CAN LEARN TOGETHER\n{@groups()}"
 }
 
@@ -118,8 +142,8 @@ fn Model.about(self, child: Child) -> Text {
 }
 
 fn Model.groups(self) -> Text {
-  ready = Map.of(@verdicts.keys(), child => (child, @ready(child)))
-  var left = @verdicts.keys(), text = ""
+  ready = Map.of(@entries.keys(), child => (child, @ready(child)))
+  var left = @entries.keys(), text = ""
   while left.any(child => not ready[child].is_empty()) {
     best = @skills().min_by(skill => -left.count(child => ready[child].has(skill)))
       else panic("there are no skills")

@@ -1,7 +1,7 @@
 // The conversation with the teacher. It takes her commands and returns text, and uses no ports.
 import ./classroom { Classroom, calls_up, changes_entries, keeps_the_others }
 import ./command { Command }
-import ./possibilities { Entry, is_best_question, is_open }
+import ./possibilities { Entry, Kind, is_best_question, is_open }
 import ./report
 import ./skills { Skill, SkillSet, max_skills }
 import ./tally { count_having }
@@ -49,6 +49,11 @@ spec fn Quiz.follows(self, before: Quiz, typed: Command) -> Bool {
         and 1 <= number <= before.classroom.curriculum.names.size
         and is_open(before.remaining(), number - 1) =>
           @has_recorded(before, Entry.of_verdict(number - 1, is_known))
+    :learned(number)
+      if before.classroom.current is not none
+        and 1 <= number <= before.classroom.curriculum.names.size
+        and not possibilities.is_known(before.remaining(), number - 1) =>
+          @has_recorded(before, Entry { kind: :learned, skill: number - 1 })
     :undo if given.size > 0 =>
       changes_entries(before.classroom, @classroom, given[..given.size - 1]) and @asks_on()
     :undo if before.classroom.current is some(at) =>
@@ -95,6 +100,7 @@ pub fn Quiz.handle(edit self, typed: Command) -> Text {
   match typed {
     :verdict(is_known) => @answer(is_known)
     :verdict_on(number, is_known) => @answer_on(number, is_known)
+    :learned(number) => @note_learned(number)
     :list => report.of_skills(@classroom.curriculum, @classroom.current_pupil()?.placement)
     :undo => @undo()
     :pause => @pause()
@@ -114,7 +120,7 @@ pub fn Quiz.report(self) -> Text {
 }
 
 fn Quiz.record(edit self, entry: Entry) {
-  proved require @question is not none
+  proved require @classroom.current is not none
   claim @has_recorded(old self, entry)
 
   @classroom.record(entry)
@@ -145,16 +151,34 @@ fn Quiz.answer(edit self, is_known: Bool) -> Text {
 fn Quiz.answer_on(edit self, number: u64, is_known: Bool) -> Text {
   claim @follows(old self, :verdict_on(number, is_known))
 
-  proof possibilities.counts_decide(@remaining())
   if @question is none { return no_question }
+  @enter_by_number(if is_known { :yes } else { :no }, number)
+}
+
+fn Quiz.note_learned(edit self, number: u64) -> Text {
+  claim @follows(old self, :learned(number))
+
+  if @classroom.current is none { return "Type a pupil's name first.\n" }
+  @enter_by_number(:learned, number)
+}
+
+fn Quiz.enter_by_number(edit self, kind: Kind, number: u64) -> Text {
+  proved require @classroom.current is not none
+
+  proof possibilities.counts_decide(@remaining())
   if not 1 <= number <= u64(@classroom.curriculum.names.size) {
     return "There's no skill {number}. Type l to list them.\n"
   }
 
-  entry = Entry.of_verdict(Int(number) - 1, is_known)
-  if not @classroom.possibilities.tally().is_open(entry.skill) {
+  entry = Entry { kind, skill: Int(number) - 1 }
+  if not @classroom.possibilities.can_record(entry) {
     settled = Entry.of_verdict(entry.skill, skills.has(@pupil().placement.known, entry.skill))
-    advice = if settled == entry { "" } else { " If that's wrong, undo with u." }
+    advice = if settled.is_known() == entry.is_known() {
+      ""
+    } else {
+      " If that's wrong, undo with u."
+    }
+
     return "Earlier verdicts already show that {@in_words(settled)}.{advice}\n"
   }
 
@@ -176,7 +200,7 @@ fn Quiz.undo(edit self) -> Text {
   }
 
   @question = @classroom.possibilities.question()
-  "Taken back: {@in_words(entry)}.\n"
+  "Taken back: {@in_words(entry)}.\n" + @result_if_any()
 }
 
 fn Quiz.pause(edit self) -> Text {
@@ -192,7 +216,12 @@ fn Quiz.result_if_any(self) -> Text {
 }
 
 fn Quiz.in_words(self, entry: Entry) -> Text {
-  verb = if entry.is_known() { "knows" } else { "doesn't know" }
+  verb = match entry.kind {
+    :yes => "knows"
+    :no => "doesn't know"
+    :learned => "has learned"
+  }
+
   "{@pupil_name()} {verb} \"{@skill_name(entry.skill)}\""
 }
 

@@ -98,6 +98,18 @@ test "a verdict on a skill that's settled, or isn't there, changes nothing" {
   expect quiz.enter("u") == "Taken back: Ana knows \"Multiply\".\n"
 }
 
+test "a learned skill that's known, or isn't there, changes nothing, even in a pause" {
+  var quiz = new_quiz()
+  _ = quiz.enter(each("Ana,y 4", "Ana,y 4,p", "Ana,y 4,n"))
+  before = (quiz.prompt(), quiz.report())
+  expect quiz.enter("+ 1") == "Earlier verdicts already show that Ana knows \"Count\".\n"
+  for number in ["0", "6", "41", "18446744073709551615"] {
+    expect quiz.enter("+{number}") == "There's no skill {number}. Type l to list them.\n"
+  }
+
+  expect (quiz.prompt(), quiz.report()) == before
+}
+
 test "a line that doesn't fit changes nothing" {
   var quiz = new_quiz()
   expect quiz.enter("y") == "No question is waiting. Type a name, or u to undo a verdict.\n"
