@@ -4,9 +4,21 @@ import ./consistent { lists_consistent }
 import ./curriculum { Curriculum }
 import ./placement { Placement }
 import ./possibilities { Possibilities, Entry, allowed }
+import ./skills { has }
 import ./writing
 
-pub data Pupil { name: Text, entries: List<Entry>, placement: Placement }
+pub data Pupil {
+  name: Text,
+  entries: List<Entry>,
+  placement: Placement,
+  left_out: List<LeftOut> = [],
+}
+
+// A saved entry that came `after` this many of the pupil's entries, which already showed it. It
+// counts for nothing today, but it's saved again, since it may under another list of skills.
+pub data LeftOut { after: Size, entry: Entry }
+
+pub type Restored = recorded | left_out | contradicted
 
 // `possibilities` are those of the pupil at the position `current`. `positions` has each pupil's
 // position under the key of their name.
@@ -84,14 +96,20 @@ pub fn Classroom.new(take curriculum: Curriculum, take catalog: Catalog) -> Clas
 
 pub fn Classroom.current_pupil(self) -> read Pupil? { @pupils[try @current] }
 
+pub fn Classroom.dismiss(edit self) {
+  claim @current is none and @pupils == old @pupils
+
+  @current = none
+  while @possibilities.take_back() is not none {
+    invariant @possibilities.all() == (old @possibilities).all()
+  }
+}
+
 // A new name joins the class, and one that's already there carries on from its entries.
 pub fn Classroom.call_up(edit self, name: Str) {
   claim calls_up(old self, self, name)
 
-  while @possibilities.take_back() is not none {
-    invariant @possibilities.all() == (old @possibilities).all()
-  }
-
+  @dismiss()
   position = @positions.get_or_insert(writing.name_key(name), @pupils.size)
   @current = position
   if position < @pupils.size {
@@ -116,6 +134,27 @@ pub fn Classroom.record(edit self, entry: Entry) {
   @pupils[position].placement = Placement.of(@possibilities, @curriculum.prerequisites)
 }
 
+// Applies an entry from an earlier sitting, when the list of skills may have been another.
+pub fn Classroom.restore(edit self, entry: Entry) -> Restored {
+  require entry.skill < @curriculum.names.size
+  spec sets = (old @possibilities).remaining()
+  spec given = old @possibilities.entries
+  claim (result is :left_out) == every set in sets { entry.allows(set) }
+  claim (result is :contradicted)
+    == (entry.kind is not :learned and every set in sets { not entry.allows(set) })
+  claim changes_entries(old self, self, if result is :recorded { given + [entry] } else { given })
+
+  if @possibilities.can_record(entry) {
+    @record(entry)
+    return :recorded
+  }
+
+  edit pupil = @pupils[@position()]
+  if has(pupil.placement.known, entry.skill) != entry.is_known() { return :contradicted }
+  pupil.left_out.push(LeftOut { after: pupil.entries.size, entry })
+  :left_out
+}
+
 // Returns none if the current pupil has no entries.
 pub fn Classroom.take_back(edit self) -> Entry? {
   spec given = old @possibilities.entries
@@ -125,6 +164,7 @@ pub fn Classroom.take_back(edit self) -> Entry? {
   position = try @current
   entry = try @possibilities.take_back()
   _ = @pupils[position].entries.pop()
+  @pupils[position].left_out.retain(left => left.after <= @possibilities.entries.size)
   @pupils[position].placement = Placement.of(@possibilities, @curriculum.prerequisites)
   entry
 }

@@ -65,6 +65,15 @@ fn prerequisites_in(order: [Int], needs: [List<Int>]) -> List<SkillSet> {
   prerequisites
 }
 
+pub fn Curriculum.find(self, name: Str) -> Skill? {
+  claim if result is some(skill) { writing.name_key(@names[skill]) == writing.name_key(name) }
+  claim (result is none)
+    == every listed in @names { writing.name_key(listed) != writing.name_key(name) }
+
+  key = writing.name_key(name)
+  try @names.find_where(listed => writing.name_key(listed) == key)
+}
+
 pub fn Curriculum.names_of(self, set: SkillSet) -> Text {
   var text = ""
   for skill, name in @names {

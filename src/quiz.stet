@@ -9,7 +9,11 @@ import ./tally { count_having }
 const no_question = "No question is waiting. Type a name, or u to undo a verdict.\n"
 
 // `question` is the one that's waiting for a verdict. It's none between pupils.
-pub type Quiz { classroom: Classroom, question: Skill? = none, pub readonly is_over: Bool = false }
+pub type Quiz {
+  pub readonly classroom: Classroom,
+  question: Skill? = none,
+  pub readonly is_over: Bool = false,
+}
   claim if @question is some(skill) {
     @classroom.current is not none and is_best_question(@remaining(), skill)
   }
