@@ -1,12 +1,16 @@
-// knows SKILLS [--limit N]
+// knows SKILLS [--limit N] [--class FILE]
 import cli
 import io
 import system
 import ./catalog { Catalog }
+import ./class_file { ClassFile }
+import ./class_text { Refusal }
 import ./classroom { Classroom }
 import ./command { Command }
 import ./curriculum { Curriculum }
 import ./quiz { Quiz }
+
+const lost_output: u8 = 101
 
 type Limit = Int where it >= 1
 
@@ -15,24 +19,44 @@ type Limit = Int where it >= 1
 data Options {
   skills: cli.File,
   limit: Limit = 10_000_000,  // the most skill sets to hold, at about 2 bytes each
+  class: cli.File?,           // keep the class in this file, from one sitting to the next
 }
 
-Options is cli.Cli { skills as "SKILLS" }
+Options is cli.Cli { skills as "SKILLS", class as "--class FILE" }
 
 fn report_error(exit_code: u8, message: Str) -> u8 {
   io.report(exit_code, "knows: {system.unquoted_line(message)}")
 }
 
+fn report_class_error(doing: Str, failure: io.Error) -> u8 {
+  reason = match failure.reason {
+    :busy => "another run is using it"
+    :changed => "it was changed or removed during this run"
+    else => "{failure}"
+  }
+
+  report_error(2, "can't {doing} the class file: {reason}")
+}
+
 fn print(text: Str) { Console.print(text.trim_suffix("\n")) }
 
-// Goes on until the teacher quits, or the input ends.
-fn converse(edit quiz: Quiz) {
+// Goes on until the teacher quits, the input ends or something fails, and returns the exit code.
+fn converse(edit quiz: Quiz, edit kept_in: ClassFile?) -> u8 {
   var input = io.stdin(), reply = quiz.greeting()
   while not quiz.is_over {
     print(if reply.is_empty() { quiz.prompt() } else { reply + quiz.prompt() })
-    line = input.read_line() else return
+
+    // The file mustn't get more than one change ahead of what has been shown.
+    if kept_in is not none and Stdout.flush() is not :done { return lost_output }
+
+    line = (input.read_line() catch e { return report_error(2, "{e}") }) else return 0
     reply = quiz.handle(Command.parse(line))
+    if edit kept_in is some(file) {
+      file.keep(quiz.classroom) catch e { return report_class_error("save", e) }
+    }
   }
+
+  0
 }
 
 fn main() -> u8 {
@@ -48,11 +72,20 @@ fn main() -> u8 {
     return report_error(1, "{file.text()}: {problem}. Add prerequisites, or raise --limit.")
   }
 
-  var quiz = Quiz.new(Classroom.new(curriculum, catalog))
-  var exit_code: u8 = 0
+  var classroom = Classroom.new(curriculum, catalog), kept_in: ClassFile? = none
+  if options.class is some(class) {
+    kept_in = ClassFile.open(class.path(), edit classroom) catch e {
+      return match e {
+        Refusal(refusal) => report_error(1, "{class.text()}: {refusal.message()}")
+        io.Error(failure) => report_class_error("open", failure)
+      }
+    }
+  }
 
-  // If the input breaks off, the verdicts so far are still worth a report.
-  converse(edit quiz) catch e { exit_code = report_error(2, "{e}") }
-  print(quiz.report())
+  var quiz = Quiz.new(classroom)
+  exit_code = converse(edit quiz, edit kept_in)
+
+  // After a failure the entries so far are still worth a report, but not one that wasn't saved.
+  print(if kept_in is some(kept) { quiz.report_on(kept.pupils) } else { quiz.report() })
   exit_code
 }

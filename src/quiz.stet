@@ -74,6 +74,7 @@ pub fn Quiz.greeting(self) -> Text {
   skill_count = @classroom.curriculum.names.size.with_noun("skill", "skills")
   set_count = @classroom.possibilities.tally().total.with_commas()
   "{skill_count}, and {set_count} possible sets of them. Type ? for help.\n"
+    + report.of_roll(@classroom.pupils)
 }
 
 pub fn Quiz.prompt(self) -> Text {
@@ -119,8 +120,10 @@ pub fn Quiz.handle(edit self, typed: Command) -> Text {
   }
 }
 
-pub fn Quiz.report(self) -> Text {
-  "\n" + report.of_class(@classroom.curriculum, @classroom.pupils)
+pub fn Quiz.report(self) -> Text { @report_on(@classroom.pupils) }
+
+pub fn Quiz.report_on(self, pupils: [classroom.Pupil]) -> Text {
+  "\n" + report.of_class(@classroom.curriculum, pupils)
 }
 
 fn Quiz.record(edit self, entry: Entry) {

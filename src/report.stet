@@ -37,6 +37,8 @@ pub fn of_class(curriculum: Curriculum, pupils: [Pupil]) -> Text {
     + labeled("No group until more is asked", names_of(unfinished))
 }
 
+pub fn of_roll(pupils: [Pupil]) -> Text { labeled("Class", names_of(pupils)) }
+
 // Numbers the skills, and says where a pupil stands on each.
 pub fn of_skills(curriculum: Curriculum, placement: Placement?) -> Text {
   var rows = List<List<Text>>()

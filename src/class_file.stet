@@ -1,0 +1,36 @@
+// Keeps the class on disk. Each save replaces the whole file, so a crash leaves the old or the new.
+import file_changes { Snapshot }
+import io
+import ./class_text
+import ./classroom { Classroom, Pupil }
+
+// `text` and `pupils` are as they were last read or saved. `locked` keeps other runs out.
+pub type ClassFile { path: Path, locked: io.File, text: Text, pub readonly pupils: List<Pupil> }
+
+// Fills an empty classroom from the file, which is made if it's missing.
+pub fn ClassFile.open(path: Path, edit classroom: Classroom) -> ClassFile {
+  locked = io.open_to_write(path)
+  lock(locked, path)
+  text = locked.read_all().into_text() else fail locked.error(:not_utf8)
+  class_text.load(edit classroom, text)
+  ClassFile { path, locked, text, pupils: classroom.pupils }
+}
+
+// It won't overwrite an edit that was made to the file during this run.
+pub fn ClassFile.keep(edit self, classroom: Classroom) {
+  if classroom.pupils == @pupils { return }
+
+  text = class_text.of_class(classroom.curriculum, classroom.pupils)
+  Snapshot { bytes: copy @text.bytes }.replace_if_unchanged(@path, text)
+
+  // The lock stayed with the file that was replaced.
+  @locked = io.open_to_write(@path, create: false)
+  lock(@locked, @path)
+  (@text, @pupils) = (text, classroom.pupils)
+}
+
+// Fails with `busy` if another run has the file, or has replaced it since it was opened.
+fn lock(file: io.File, path: Path) {
+  file.lock(0s)
+  if not (io.stat(path) is some(now) and now.is_same_file(file.stat())) { fail file.error(:busy) }
+}
