@@ -50,6 +50,8 @@
   `y`, and an entry with no skill or with a control character, are bad lines and not stale ones.
 - A class file that isn't UTF-8 is one that can't be read, and a read-only one is refused at the start.
 - The class file isn't made or touched if the list of skills is refused.
+- If the class file is edited or removed during a run, the next change is one that can't be saved, so
+  the edit is never overwritten. The report after a failed save leaves out the change that failed.
 - A save writes the whole file afresh, with each skill spelled as in today's list and a blank line
   between children. A `Dropped for` line spells the skill as the file did.
 

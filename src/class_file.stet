@@ -1,8 +1,13 @@
 // Keeps the class on disk. Each save replaces the whole file, so a crash leaves the old or the new.
 import file_changes { Snapshot }
 import io
+import tasks
 import ./class_text
 import ./classroom { Classroom, Pupil }
+
+// A run that has just saved gets this long to lock its new file, before a newcomer tries to. If
+// it's slower than that, it's the one that stops, and still nothing is lost.
+const head_start = 50ms
 
 // `text` and `pupils` are as they were last read or saved. `locked` keeps other runs out.
 pub type ClassFile { path: Path, locked: io.File, text: Text, pub readonly pupils: List<Pupil> }
@@ -10,6 +15,7 @@ pub type ClassFile { path: Path, locked: io.File, text: Text, pub readonly pupil
 // Fills an empty classroom from the file, which is made if it's missing.
 pub fn ClassFile.open(path: Path, edit classroom: Classroom) -> ClassFile {
   locked = io.open_to_write(path)
+  _ = tasks.sleep(head_start)
   lock(locked, path)
   text = locked.read_all().into_text() else fail locked.error(:not_utf8)
   class_text.load(edit classroom, text)
