@@ -2,7 +2,7 @@
 import file_changes { Snapshot }
 import io
 import tasks
-import ./class_text
+import ./class_text { Saved }
 import ./classroom { Classroom, Pupil }
 
 // A run that has just saved gets this long to lock its new file, before a newcomer tries to. If
@@ -10,22 +10,32 @@ import ./classroom { Classroom, Pupil }
 const head_start = 50ms
 
 // `text` and `pupils` are as they were last read or saved. `locked` keeps other runs out.
-pub type ClassFile { path: Path, locked: io.File, text: Text, pub readonly pupils: List<Pupil> }
+pub type ClassFile {
+  path: Path,
+  locked: io.File,
+  text: Text,
+  pub readonly pupils: List<Pupil>,
+  pub readonly dropped: List<Saved>,
+}
 
 // Fills an empty classroom from the file, which is made if it's missing.
-pub fn ClassFile.open(path: Path, edit classroom: Classroom) -> ClassFile {
+pub fn ClassFile.open(path: Path, edit classroom: Classroom, drops_stale: Bool) -> ClassFile {
   locked = io.open_to_write(path)
   _ = tasks.sleep(head_start)
   lock(locked, path)
   text = locked.read_all().into_text() else fail locked.error(:not_utf8)
-  class_text.load(edit classroom, text)
-  ClassFile { path, locked, text, pupils: classroom.pupils }
+  dropped = class_text.load(edit classroom, text, drops_stale)
+  var file = ClassFile { path, locked, text, pupils: classroom.pupils, dropped }
+  if not file.dropped.is_empty() { file.save(classroom) }
+  file
+}
+
+pub fn ClassFile.keep(edit self, classroom: Classroom) {
+  if classroom.pupils != @pupils { @save(classroom) }
 }
 
 // It won't overwrite an edit that was made to the file during this run.
-pub fn ClassFile.keep(edit self, classroom: Classroom) {
-  if classroom.pupils == @pupils { return }
-
+fn ClassFile.save(edit self, classroom: Classroom) {
   text = class_text.of_class(classroom.curriculum, classroom.pupils)
   Snapshot { bytes: copy @text.bytes }.replace_if_unchanged(@path, text)
 

@@ -17,8 +17,16 @@ pub type Problem =
   | bad_name
   | no_pupil_yet
   | repeated(name: Text)
-  | not_listed(skill: Text)
-  | contradicted(skill: Text)
+  | not_listed(Saved)
+  | contradicted(Saved)
+
+// An entry as the file has it.
+pub data Saved { pupil: Text, kind: Kind, skill: Text }
+
+// An entry can go stale with no mistake in the class file, when the list of skills is edited.
+fn Problem.stale_entry(self) -> Saved? {
+  if self is :not_listed(saved) | :contradicted(saved) { saved } else { none }
+}
 
 pub fn Refusal.message(self) -> Text {
   problem = match @problem {
@@ -26,22 +34,37 @@ pub fn Refusal.message(self) -> Text {
     :bad_name => "a pupil's name can't be a command"
     :no_pupil_yet => "this entry comes before the first \"pupil:\" line"
     :repeated(name) => "\"{name}\" is in the class twice"
-    :not_listed(skill) => "\"{skill}\" isn't in the list of skills"
-    :contradicted(skill) => "earlier entries contradict this one on \"{skill}\""
+    :not_listed(saved) => "\"{saved.skill}\" isn't in the list of skills"
+    :contradicted(saved) => "earlier entries contradict \"{saved.kind.name}: {saved.skill}\""
   }
 
-  "line {@line}: {problem}"
+  advice = if @problem.stale_entry() is none {
+    ""
+  } else {
+    ". To drop such entries, add --drop-stale."
+  }
+
+  "line {@line}: {problem}{advice}"
 }
 
-// Fills an empty classroom, and leaves nobody called up.
-pub fn load(edit classroom: Classroom, text: Str) {
+// Fills an empty classroom, and leaves nobody called up. Returns the entries that it dropped.
+pub fn load(edit classroom: Classroom, text: Str, drops_stale: Bool) -> List<Saved> {
   require classroom.pupils.is_empty()
+  claim if succeeds and not drops_stale { result.is_empty() }
 
+  var dropped = List<Saved>()
   for index, content in writing.lines(text) {
-    load_line(edit classroom, content) catch problem { fail Refusal { line: index + 1, problem } }
+    load_line(edit classroom, content) catch problem {
+      if drops_stale and problem.stale_entry() is some(saved) {
+        dropped.push(saved)
+      } else {
+        fail Refusal { line: index + 1, problem }
+      }
+    }
   }
 
   classroom.dismiss()
+  dropped
 }
 
 fn load_line(edit classroom: Classroom, content: Str) {
@@ -53,9 +76,10 @@ fn load_line(edit classroom: Classroom, content: Str) {
   if word == "pupil" { return add_pupil(edit classroom, name) }
 
   kind = Kind.from_name(word) else fail Problem.bad_line
-  if classroom.current is none { fail Problem.no_pupil_yet }
-  skill = classroom.curriculum.find(name) else fail Problem.not_listed(name)
-  if classroom.restore(Entry { kind, skill }) is :contradicted { fail Problem.contradicted(name) }
+  pupil = classroom.current_pupil() else fail Problem.no_pupil_yet
+  saved = Saved { pupil: pupil.name, kind, skill: name }
+  skill = classroom.curriculum.find(name) else fail Problem.not_listed(saved)
+  if classroom.restore(Entry { kind, skill }) is :contradicted { fail Problem.contradicted(saved) }
 }
 
 fn add_pupil(edit classroom: Classroom, name: Str) {

@@ -3,10 +3,10 @@ import ./quiz { Quiz }
 
 const sums = "Count\nAdd: Count\nSubtract: Count\nMultiply: Add\nDivide: Multiply, Subtract"
 
-fn loaded(text: Str, list: Str = sums) -> Classroom {
+fn loaded(text: Str, list: Str = sums, drops_stale: Bool = false) -> Classroom {
   curriculum = Curriculum.parse(list)
   var classroom = Classroom.new(curriculum, Catalog.of(curriculum.prerequisites, 100))
-  load(edit classroom, text)
+  _ = load(edit classroom, text, drops_stale)
   classroom
 }
 
@@ -38,9 +38,9 @@ test "the first line that's bad or stale is refused" {
     ("pupil: List", :bad_name),
     ("pupil: +7", :bad_name),
     ("pupil: ANA\u{200b}", :repeated("ANA\u{200b}")),
-    ("learned: Shapes", :not_listed("Shapes")),
-    ("no: count", :contradicted("count")),
-    ("yes: Divide", :contradicted("Divide")),
+    ("learned: Shapes", :not_listed(Saved { pupil: "Ana", kind: :learned, skill: "Shapes" })),
+    ("no: count", :contradicted(Saved { pupil: "Ana", kind: :no, skill: "count" })),
+    ("yes: Divide", :contradicted(Saved { pupil: "Ana", kind: :yes, skill: "Divide" })),
   )
 
   _ = loaded("pupil: Ana\nyes: Add\n\nno: Subtract\n{line}\nworse\n") catch Refusal(refusal) {
@@ -52,6 +52,13 @@ test "the first line that's bad or stale is refused" {
 }
 
 expect loaded("\nyes: Shapes\npupil: Ana") fails Refusal { line: 2, problem: :no_pupil_yet }
+
+expect loaded("yes: Shapes", drops_stale: true) fails Refusal { line: 1, problem: :no_pupil_yet }
+
+expect loaded("pupil: Ana\nyes: x\nyes:", drops_stale: true) fails Refusal {
+  line: 3,
+  problem: :bad_line,
+}
 
 test "an entry that's left out is kept, until the one before it is taken back" {
   text = "pupil: Ana\nyes: Add\nyes: Count\nlearned: Add\nno: Subtract\nno: Divide\n"

@@ -1,4 +1,4 @@
-// knows SKILLS [--limit N] [--class FILE]
+// knows SKILLS [--limit N] [--class FILE [--drop-stale]]
 import cli
 import io
 import system
@@ -20,7 +20,8 @@ data Options {
   skills: cli.File,
   limit: Limit = 10_000_000,  // the most skill sets to hold, at about 2 bytes each
   class: cli.File?,           // keep the class in this file, from one sitting to the next
-}
+  drop_stale: Bool,           // remove the saved entries that no longer fit the skills
+} where class is not none or not drop_stale, "--drop-stale needs --class"
 
 Options is cli.Cli { skills as "SKILLS", class as "--class FILE" }
 
@@ -42,7 +43,8 @@ fn print(text: Str) { Console.print(text.trim_suffix("\n")) }
 
 // Goes on until the teacher quits, the input ends or something fails, and returns the exit code.
 fn converse(edit quiz: Quiz, edit kept_in: ClassFile?) -> u8 {
-  var input = io.stdin(), reply = quiz.greeting()
+  var input = io.stdin()
+  var reply = quiz.greeting(if kept_in is some(file) { file.dropped } else { [] })
   while not quiz.is_over {
     print(if reply.is_empty() { quiz.prompt() } else { reply + quiz.prompt() })
 
@@ -74,7 +76,7 @@ fn main() -> u8 {
 
   var classroom = Classroom.new(curriculum, catalog), kept_in: ClassFile? = none
   if options.class is some(class) {
-    kept_in = ClassFile.open(class.path(), edit classroom) catch e {
+    kept_in = ClassFile.open(class.path(), edit classroom, options.drop_stale) catch e {
       return match e {
         Refusal(refusal) => report_error(1, "{class.text()}: {refusal.message()}")
         io.Error(failure) => report_class_error("open", failure)

@@ -1,4 +1,5 @@
 // The conversation with the teacher. It takes her commands and returns text, and uses no ports.
+import ./class_text { Saved }
 import ./classroom { Classroom, calls_up, changes_entries, keeps_the_others }
 import ./command { Command }
 import ./possibilities { Entry, Kind, is_best_question, is_open }
@@ -70,10 +71,11 @@ spec fn Quiz.follows(self, before: Quiz, typed: Command) -> Bool {
 
 pub fn Quiz.new(take classroom: Classroom) -> Quiz { Quiz { classroom } }
 
-pub fn Quiz.greeting(self) -> Text {
+pub fn Quiz.greeting(self, dropped: [Saved]) -> Text {
   skill_count = @classroom.curriculum.names.size.with_noun("skill", "skills")
   set_count = @classroom.possibilities.tally().total.with_commas()
   "{skill_count}, and {set_count} possible sets of them. Type ? for help.\n"
+    + dropped.map(it => "Dropped for {it.pupil}: {it.kind.name}: {it.skill}\n").join("")
     + report.of_roll(@classroom.pupils)
 }
 
