@@ -144,6 +144,7 @@ pub fn Classroom.restore(edit self, entry: Entry) -> Restored {
     == (entry.kind is not :learned and every set in sets { not entry.allows(set) })
   claim changes_entries(old self, self, if result is :recorded { given + [entry] } else { given })
 
+  proof consistent.some_set_has(@possibilities.all(), @curriculum.prerequisites, entry.skill)
   if @possibilities.can_record(entry) {
     @record(entry)
     return :recorded

@@ -2,12 +2,12 @@
 //
 // The catalog never changes. The entries make a filter on it, so taking one back only drops that
 // entry, with its filter and its tally.
-part proofs/verdicts
+part proofs/lessons, proofs/verdicts
 
 import ./catalog { Catalog, Filter }
 import ./consistent { lists_consistent }
 import ./implications { Implications }
-import ./skills { Skill, SkillSet, has, max_skills, only }
+import ./skills { Skill, SkillSet, fits, has, max_skills, only }
 import ./tally { Tally, count_having }
 
 // A tally is only remembered if it's drawn from at least one in this many of all the sets.
@@ -38,7 +38,7 @@ pub type Possibilities {
   tallies: List<Tally>,
   pub readonly entries: List<Entry>,
 }
-  claim every set: SkillSet { @catalog.sets().has(set) == @implications.allows(set) }
+  claim lists_allowed(@catalog.sets(), @implications)
   claim @tallies.size == @entries.size + 1 and @filters.size == @entries.size + 1
   claim every n, tally in @tallies {
     tally.total > 0 and tally.describes(allowed(@catalog.sets(), @entries[..n]))
@@ -50,12 +50,18 @@ pub type Possibilities {
 
 // The sets that the entries leave, when each is applied in turn.
 pub spec fn allowed(sets: [SkillSet], entries: [Entry]) -> List<SkillSet> {
+  claim every set in result { sets.has(set) }
+
   last = entries.last() else return sets
-  before = allowed(sets, entries[..entries.size - 1])
-  if last.kind is :learned {
-    sets.filter(set => suits_lesson(sets, before, last.skill, set))
+  after_entry(sets, allowed(sets, entries[..entries.size - 1]), last)
+}
+
+// A verdict only rules sets out, but a learned skill can bring others in.
+pub spec fn after_entry(all: [SkillSet], before: [SkillSet], entry: Entry) -> List<SkillSet> {
+  if entry.kind is :learned {
+    all.filter(set => suits_lesson(all, before, entry.skill, set))
   } else {
-    before.filter(set => last.allows(set))
+    before.filter(set => entry.allows(set))
   }
 }
 
@@ -150,6 +156,15 @@ pub spec fn imbalance(sets: [SkillSet], skill: Skill) -> Int {
 // A verdict is on an open skill, so it always rules something out, and never everything. A skill
 // can be learned if it's listed, and isn't known yet.
 pub fn Possibilities.can_record(self, entry: Entry) -> Bool {
+  claim result
+    == if entry.kind is :learned {
+      not is_lacking(@all(), entry.skill) and not is_known(@remaining(), entry.skill)
+    } else {
+      is_open(@remaining(), entry.skill)
+    }
+
+  proof counts_decide(@remaining())
+  proof listed_is_had(@implications, @all(), entry.skill)
   tally = @tally()
   if entry.kind is not :learned { return tally.is_open(entry.skill) }
   has(@implications.all, entry.skill) and tally.having[entry.skill] < tally.total
@@ -167,18 +182,11 @@ pub fn Possibilities.record(edit self, entry: Entry) {
     }
   }
 
-  // A lesson makes its skill known, with what that builds on, and leaves each other one as it was.
   claim if entry.kind is :learned {
-    every skill in 0..max_skills {
-      if builds_on(@all(), entry.skill, skill) {
-        is_known(@remaining(), skill)
-      } else {
-        is_known(@remaining(), skill) == is_known(before, skill)
-          and is_lacking(@remaining(), skill) == is_lacking(before, skill)
-      }
-    }
+    changes_just_lesson(@all(), before, @remaining(), entry.skill)
   }
 
+  proof one_more_entry(@all(), @entries, entry)
   (filter, tally) = if entry.kind is :learned {
     @after_lesson(entry.skill)
   } else {
@@ -190,30 +198,78 @@ pub fn Possibilities.record(edit self, entry: Entry) {
   @entries.push(entry)
 }
 
+// The learned skill is known, with all that it builds on. Every other skill is known, lacking or
+// unsettled, as it was.
+pub spec fn changes_just_lesson(
+  all: [SkillSet],
+  before: [SkillSet],
+  after: [SkillSet],
+  learned: Skill,
+) -> Bool {
+  every skill in 0..max_skills {
+    if builds_on(all, learned, skill) {
+      is_known(after, skill)
+    } else {
+      is_known(after, skill) == is_known(before, skill)
+        and is_lacking(after, skill) == is_lacking(before, skill)
+    }
+  }
+}
+
 // The count of the sets that have the skill serves for either verdict.
 fn Possibilities.after_verdict(edit self, verdict: Entry) -> (Filter, Tally) {
-  proof verdict_splits(@remaining(), verdict)
+  proved require verdict.kind is not :learned and @tally().is_open(verdict.skill)
+  claim selects(result, @all(), (old self).remaining().filter(set => verdict.allows(set)))
+  claim @has_same_history(old self)
+
   filter = @filters[@entries.size]
-  having = @count(narrowed(filter, Entry { ..verdict, kind: :yes }))
+  yes = Entry { ..verdict, kind: :yes }
+  proof counts_decide(@remaining())
+  proof verdict_splits(@remaining(), verdict)
+  proof verdict_splits(@remaining(), yes)
+  proof narrowing_passes(@all(), filter, verdict)
+  proof narrowing_passes(@all(), filter, yes)
+  having = @count(narrowed(filter, yes))
   (narrowed(filter, verdict), if verdict.is_known() { having } else { @tally().without(having) })
 }
 
 // This starts from all that's settled, since a skill that was only lacking for want of the learned
 // one still is.
 fn Possibilities.after_lesson(edit self, learned: Skill) -> (Filter, Tally) {
+  proved require has(@implications.all, learned)
+  spec before = (old self).remaining()
+  spec all = (old self).all()
+  spec after = all.filter(set => suits_lesson(all, before, learned, set))
+  claim selects(result, all, after) and changes_just_lesson(all, before, after, learned)
+  claim @has_same_history(old self)
+
   tally = @tally()
-  known =
-    skills.set_where(skill => tally.having[skill] == tally.total) | @implications.below[learned]
-  lacking = skills.set_where(skill => tally.having[skill] == 0)
-  filter = Filter { asked: known | lacking, known }
+  below = @implications.below[learned]
+  known = skills.set_where(skill => tally.having[skill] == tally.total or has(below, skill))
+  asked = skills.set_where(skill => tally.having[skill] == 0 or has(known, skill))
+  filter = Filter { asked, known }
+  proof counts_decide(@remaining())
+  proof below_is_built_on(@implications, @all(), learned)
+  proof lesson_passes(@all(), @remaining(), learned, filter)
+  proof lesson_spares_the_rest(@implications, @all(), @remaining(), learned)
   (filter, @count(filter))
+}
+
+// The filter passes just these sets, there's at least one, and the tally is of them.
+spec fn selects(step: (Filter, Tally), all: [SkillSet], sets: [SkillSet]) -> Bool {
+  step.0.is_valid() and step.0.passing(all) == sets and step.1.total > 0 and step.1.describes(sets)
+}
+
+spec fn Possibilities.has_same_history(self, before: Possibilities) -> Bool {
+  @all() == before.all()
+    and @implications == before.implications
+    and (@entries, @filters, @tallies) == (before.entries, before.filters, before.tallies)
 }
 
 fn Possibilities.count(edit self, filter: Filter) -> Tally {
   proved require filter.is_valid()
   claim result.describes(filter.passing(@all()))
-  claim @all() == (old self).all() and @entries == old @entries
-  claim @filters == old @filters and @tallies == old @tallies
+  claim @has_same_history(old self)
 
   if @tally().total < @tallies[0].total / remembered_share { return @catalog.tally(filter) }
   @remembered.get_or_insert_by(filter, () => @catalog.tally(filter))
@@ -246,6 +302,8 @@ pub proof fn only_verdicts_matter(possibilities: Possibilities, set: SkillSet) {
       == (possibilities.all().has(set)
         and every entry in possibilities.entries { entry.allows(set) })
   }
+
+  verdicts_only_filter(possibilities.all(), possibilities.entries, set)
 }
 
 // This is never called. It states the rule about taking back, for the prover.

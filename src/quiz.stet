@@ -2,6 +2,7 @@
 import ./class_text { Saved }
 import ./classroom { Classroom, calls_up, changes_entries, keeps_the_others }
 import ./command { Command }
+import ./consistent
 import ./possibilities { Entry, Kind, is_best_question, is_open }
 import ./report
 import ./skills { Skill, SkillSet, max_skills }
@@ -174,12 +175,16 @@ fn Quiz.note_learned(edit self, number: u64) -> Text {
 fn Quiz.enter_by_number(edit self, kind: Kind, number: u64) -> Text {
   proved require @classroom.current is not none
 
-  proof possibilities.counts_decide(@remaining())
   if not 1 <= number <= u64(@classroom.curriculum.names.size) {
     return "There's no skill {number}. Type l to list them.\n"
   }
 
   entry = Entry { kind, skill: Int(number) - 1 }
+  proof consistent.some_set_has(
+    @classroom.possibilities.all(),
+    @classroom.curriculum.prerequisites,
+    entry.skill,
+  )
   if not @classroom.possibilities.can_record(entry) {
     settled = Entry.of_verdict(entry.skill, skills.has(@pupil().placement.known, entry.skill))
     advice = if settled.is_known() == entry.is_known() {

@@ -1,6 +1,60 @@
 // Why a filter for the verdicts, and a subtraction for a "no", count the sets that remain.
 part of possibilities
 
+proof fn one_more_entry(sets: [SkillSet], entries: [Entry], entry: Entry) {
+  claim allowed(sets, entries + [entry]) == after_entry(sets, allowed(sets, entries), entry)
+}
+
+proof fn verdicts_only_filter(sets: [SkillSet], entries: [Entry], set: SkillSet) {
+  decreases entries.size
+  claim if every entry in entries { entry.kind is not :learned } {
+    allowed(sets, entries).has(set)
+      == (sets.has(set) and every entry in entries { entry.allows(set) })
+  }
+
+  if entries.size > 0 { verdicts_only_filter(sets, entries[..entries.size - 1], set) }
+}
+
+// An open skill can't be one that the filter already asks about.
+proof fn narrowing_passes(sets: [SkillSet], filter: Filter, verdict: Entry) {
+  require filter.is_valid(), is_open(filter.passing(sets), verdict.skill)
+
+  spec after = narrowed(filter, verdict)
+  claim after.is_valid()
+  claim after.passing(sets) == filter.passing(sets).filter(set => verdict.allows(set))
+
+  prove every set in filter.passing(sets) {
+    if has(filter.asked, verdict.skill) {
+      has(set, verdict.skill) == has(filter.known, verdict.skill)
+    }
+  } by {
+    catalog.allows_by_skill(filter, set)
+  }
+
+  prove not has(filter.asked, verdict.skill)
+  prove every set in sets {
+    after.allows(set) == (filter.allows(set) and verdict.allows(set))
+  } by {
+    narrowing_allows(filter, verdict, set)
+  }
+
+  filters_join(sets, filter, verdict, after)
+}
+
+proof fn narrowing_allows(filter: Filter, verdict: Entry, set: SkillSet) {
+  require filter.is_valid(), not has(filter.asked, verdict.skill)
+  claim narrowed(filter, verdict).allows(set)
+    == (filter.allows(set) and verdict.allows(set)) by bits
+}
+
+proof fn filters_join(sets: [SkillSet], filter: Filter, verdict: Entry, after: Filter) {
+  require every set in sets {
+    after.allows(set) == (filter.allows(set) and verdict.allows(set))
+  }
+
+  claim after.passing(sets) == filter.passing(sets).filter(set => verdict.allows(set))
+}
+
 // What a "no" leaves is all that a "yes" wouldn't.
 proof fn verdict_splits(sets: [SkillSet], verdict: Entry) {
   spec having = sets.filter(set => has(set, verdict.skill))
