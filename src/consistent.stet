@@ -109,19 +109,7 @@ pub proof fn some_set_has(sets: [SkillSet], prerequisites: [SkillSet], skill: Sk
   require every other, needs in prerequisites { needs < only(other) }
   claim any set in sets { has(set, skill) }
 
-  spec all = (u64(1) << prerequisites.size) - 1
-  prove every other, needs in prerequisites { includes(all, needs) } by {
-    all_include(prerequisites.size, other, needs)
-  }
-
-  prove is_consistent(all, prerequisites)
-  prove sets.count_of(all) == 1
-  all_include(prerequisites.size, skill, 0)
-}
-
-proof fn all_include(count: Int, skill: Skill, needs: SkillSet) {
-  require skill < count <= max_skills, needs < only(skill)
-  claim has((u64(1) << count) - 1, skill) and includes((u64(1) << count) - 1, needs) by bits
+  prove is_consistent((u64(1) << prerequisites.size) - 1, prerequisites)
 }
 
 pub proof fn size_is_set_count(sets: [SkillSet], prerequisites: [SkillSet]) {

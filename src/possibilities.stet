@@ -163,7 +163,6 @@ pub fn Possibilities.can_record(self, entry: Entry) -> Bool {
       is_open(@remaining(), entry.skill)
     }
 
-  proof counts_decide(@remaining())
   proof listed_is_had(@implications, @all(), entry.skill)
   tally = @tally()
   if entry.kind is not :learned { return tally.is_open(entry.skill) }

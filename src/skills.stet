@@ -55,15 +55,6 @@ pub proof fn same_skills(a: SkillSet, b: SkillSet) {
   claim a == b by bits
 }
 
-pub proof fn is_subset(a: SkillSet, b: SkillSet) {
-  require fits(a),
-    every skill in 0..max_skills {
-      if has(a, skill) { has(b, skill) }
-    }
-
-  claim a & ~b == 0 by bits
-}
-
 pub proof fn is_below_by_skill(set: SkillSet, count: Int) {
   require 0 <= count <= max_skills
   claim (set < u64(1) << count)

@@ -55,9 +55,18 @@ proof fn nested(implications: Implications, a: Skill, b: Skill) {
   }
 
   if has(implications.below[a], b) {
-    skills.is_subset(implications.below[b], implications.below[a])
-    skills.is_subset(implications.above[a], implications.above[b])
+    is_subset(implications.below[b], implications.below[a])
+    is_subset(implications.above[a], implications.above[b])
   }
+}
+
+proof fn is_subset(a: SkillSet, b: SkillSet) {
+  require fits(a),
+    every skill in 0..max_skills {
+      if has(a, skill) { has(b, skill) }
+    }
+
+  claim a & ~b == 0 by bits
 }
 
 // The definition splits on the last skill. Splitting on that and then on the hub leaves the same

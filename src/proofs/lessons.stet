@@ -19,9 +19,6 @@ proof fn below_is_built_on(implications: Implications, all: [SkillSet], learned:
 proof fn listed_is_had(implications: Implications, all: [SkillSet], skill: Skill) {
   require lists_allowed(all, implications)
   claim has(implications.all, skill) == not is_lacking(all, skill)
-
-  prove implications.allows(implications.all)
-  prove all.has(implications.all)
 }
 
 proof fn lesson_passes(all: [SkillSet], before: [SkillSet], learned: Skill, filter: Filter) {
@@ -34,7 +31,6 @@ proof fn lesson_passes(all: [SkillSet], before: [SkillSet], learned: Skill, filt
   claim filter.is_valid()
   claim filter.passing(all) == all.filter(set => suits_lesson(all, before, learned, set))
 
-  skills.is_subset(filter.known, filter.asked)
   prove every set in all {
     filter.allows(set) == suits_lesson(all, before, learned, set)
   } by {
@@ -62,14 +58,6 @@ proof fn lesson_spares_the_rest(
   }
 
   prove after.has(before[0] | below)
-  prove every skill in 0..max_skills {
-    if not has(below, skill) {
-      is_known(after, skill) == is_known(before, skill)
-        and is_lacking(after, skill) == is_lacking(before, skill)
-    }
-  } by {
-    stays_open(before, after, below, skill)
-  }
 }
 
 proof fn gains_lesson(
@@ -91,12 +79,4 @@ proof fn gains_lesson(
   }
 
   prove implications.allows(gained)
-}
-
-proof fn stays_open(before: [SkillSet], after: [SkillSet], below: SkillSet, skill: Skill) {
-  require not has(below, skill), every set in before { after.has(set | below) }
-  claim if is_known(after, skill) { is_known(before, skill) }
-  claim if is_lacking(after, skill) { is_lacking(before, skill) }
-
-  prove every set in before { has(set | below, skill) == has(set, skill) }
 }

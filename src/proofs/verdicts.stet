@@ -23,15 +23,6 @@ proof fn narrowing_passes(sets: [SkillSet], filter: Filter, verdict: Entry) {
   claim after.is_valid()
   claim after.passing(sets) == filter.passing(sets).filter(set => verdict.allows(set))
 
-  prove every set in filter.passing(sets) {
-    if has(filter.asked, verdict.skill) {
-      has(set, verdict.skill) == has(filter.known, verdict.skill)
-    }
-  } by {
-    catalog.allows_by_skill(filter, set)
-  }
-
-  prove not has(filter.asked, verdict.skill)
   prove every set in sets {
     after.allows(set) == (filter.allows(set) and verdict.allows(set))
   } by {
