@@ -1,7 +1,6 @@
 // Keeps the class on disk. Each save replaces the whole file, so a crash leaves the old or the new.
 import file_changes { Snapshot }
 import io
-import tasks
 import ./class_text { Saved }
 import ./classroom { Classroom, Pupil }
 
@@ -21,7 +20,7 @@ pub type ClassFile {
 // Fills an empty classroom from the file, which is made if it's missing.
 pub fn ClassFile.open(path: Path, edit classroom: Classroom, drops_stale: Bool) -> ClassFile {
   locked = io.open_to_write(path)
-  _ = tasks.sleep(head_start)
+  _ = Timer.sleep(head_start)
   lock(locked, path)
   text = locked.read_all().into_text() else fail locked.error(:not_utf8)
   dropped = class_text.load(edit classroom, text, drops_stale)
