@@ -6,7 +6,7 @@ rules out closest to half of them, and ends with what each child is ready to lea
 that can learn together.
 
     stet build -o tmp/knows
-    tmp/knows arithmetic.txt
+    tmp/knows arithmetic.txt --class class.txt
 
 ## The list of skills
 
@@ -49,30 +49,60 @@ Type a child's name, test the skill that's suggested, and give your verdict. Wit
 |-|-|
 | `y` or `n` | say that the child knows the skill, or doesn't yet |
 | `y 7` or `n 7` | give a verdict on a skill of your own choice, by its number |
+| `+ 7` or `+7` | note that the child has since learned that skill |
 | `l` | list the skills, with their numbers and where the child stands |
-| `u` | take back the child's latest verdict, even after the result is shown |
+| `u` | take back the child's latest verdict or `+`, even after the result is shown |
 | `p` | pause this child, and go on to another |
 | an earlier name | go back to that child, when you're asked for a name |
 | `q` or Ctrl-D | finish, and show every child and the groups |
 | `?` | show these commands |
 
-Nothing is saved, and Ctrl-C ends it with no report. To spread a class over several sittings, keep
-what you type, finish with Ctrl-D in place of `q`, and play it back later with the same list of skills:
+After a lesson, call the child up and type `+` and the skill's number. That skill and all that it builds
+on become known, whatever you said before. Every other skill stays known, lacking or unsettled, so a
+child who was fully placed needs no more questions. Like `u`, it works after the result or a pause too,
+and needs no class file.
 
-    tee answers.txt | tmp/knows arithmetic.txt
-    (cat answers.txt; tee -a answers.txt) | tmp/knows arithmetic.txt
+## The class file
 
-The first line is for the first sitting only, since it empties answers.txt. If a `q` was kept, delete
-it, or the next sitting ends there. Don't edit the list of skills in between: the kept answers would
-go to other questions, and the report would be wrong with no warning.
+`--class FILE` keeps the class in FILE, which is made if it's missing. Without it nothing is written,
+and Ctrl-C loses everything. With it, each change is saved before its reply is printed, so you can stop
+at any time. At the next sitting the saved children are listed and are all in the report. Type a name
+to go back to that child, and `u` reaches their entries from earlier sittings.
+
+It's UTF-8 text that you can edit between sittings. It has the children in the order they joined, each
+followed by their entries, oldest first. Blank lines are ignored.
+
+    pupil: Luis
+    no: Subtract
+    yes: Add
+    learned: Subtract
+
+Any other line, an entry before the first child, or a repeated child is refused. You're told the first
+such line's number, and the file is left as it is.
+
+Only one run can use a class file at a time. If a change can't be saved, or the file is edited during a
+run, the quiz stops at that change, and prints the report as it was just before.
+
+### When you edit the skills
+
+Each child's entries are applied in order, by the skill's name, to today's list, so you can add and
+reorder skills.
+
+- An entry is quietly left out if the child's earlier entries already show it. `u` passes over it. It
+  stays in the file, in case a later list needs it, until the entry before it is taken back.
+- An entry is stale if its skill isn't listed, or if it's a `yes` or `no` that the earlier entries
+  contradict. It's refused like a bad line. If you renamed a skill, rename it in the class file too.
+- With `--drop-stale`, stale entries count for nothing and are removed from the file at once. Each gets
+  a line such as `Dropped for Luis: no: Subtract`. Bad lines are still refused.
 
 ## The limit
 
 A list with more than ten million sets is refused, which happens when many skills have no
 prerequisites between them. `--limit N` changes that number.
 
-It exits with 1 for a list that has a mistake or is over the limit, and with 2 for a wrong option or
-input that can't be read. It stops with 101 if its output can't be written, and with 102 if `--limit`
+It exits with 1 for a list that has a mistake or is over the limit, or a class file with a refused line.
+It exits with 2 for a wrong option, input that can't be read, or a class file that can't be saved or
+that another run is using. It stops with 101 if its output can't be written, and with 102 if `--limit`
 lets in more sets than it can get memory for.
 
 ## Speed and size
@@ -86,6 +116,9 @@ to time that. On the machine it was tuned on, the whole sitting took 5 to 9 ms a
 that was tried had ten million sets and half of its verdicts on skills picked at random, and took a
 quarter of a second and 21 MB for sixty children.
 
+With a class file, each change waits for the disk, which made that sitting of 1,800 lines take 0.9 s.
+Reopening it took 0.07 s, and sixty children with random entries on ten million sets took 0.4 s.
+
 ## What's proved
 
 These hold for every list of skills and every run of commands. They're about the sets that the program
@@ -95,21 +128,26 @@ the longer arguments are in src/proofs/.
 - **The sets.** Every set that respects the prerequisites is held once, and no other set is. A list is
   refused for its size exactly when it has more such sets than the limit. Each list that's read has
   every skill after its prerequisites, as that needs.
-- **The counts.** The two numbers that go into a question are those of the sets that agree with the
-  child's verdicts, even if they were remembered from another child. A verdict rules out just the sets
+- **The counts.** The two numbers that go into a question are those of the sets that the child's
+  entries leave, even if they were remembered from another child. A verdict rules out just the sets
   that disagree with it, and at least one set is always left.
+- **Since learned.** It makes that skill known, with all that it builds on, and leaves every other skill
+  known, lacking or unsettled, as it was.
 - **The question.** No skill splits those sets more evenly than the one that's waiting, and a tie goes
-  to the earliest. It's never a settled skill. After a verdict is given or taken back, or a child is
+  to the earliest. It's never a settled skill. After an entry is made or taken back, or a child is
   called up, there's a question unless every skill is settled.
 - **Readiness.** A skill is known exactly when every remaining set has it, and unsettled when only
   some do. A child is ready for it exactly when its prerequisites are known and no remaining set has
-  it. What's kept for each child's report always follows from that child's verdicts as they stand.
-- **Taking back.** It drops the latest verdict and no other, which restores exactly the earlier sets
+  it. What's kept for each child's report always follows from that child's entries as they stand.
+- **Taking back.** It drops the latest entry and no other, which restores exactly the earlier sets
   and counts.
 - **The class.** No command changes or removes any child but the one who was called up. A name leads
   to its own child, even after another is removed, and that child carries on from just their own
-  verdicts. `y` and `n` record that verdict on the skill that was asked about or chosen, and a command
+  entries. `y`, `n` and `+` record that entry on the skill that was asked about or chosen, and a command
   that's refused changes nothing about the class or the question. No command but `q` ends the quiz.
+- **A saved entry.** Once it's been read, it changes only the child who is called up. It's left out
+  exactly when every remaining set agrees with it, and contradicted exactly when it's a `yes` or `no`
+  that none agrees with. Otherwise it's recorded. Reading and saving the file are only tested.
 - **The groups.** Everyone in a group is ready for its skill, and each child who is ready for something
   is in exactly one group, once. No skill has two groups. Each group is the largest that could be made
   of the children who were left, and a tie goes to the earliest skill.
@@ -123,8 +161,8 @@ The program stops with an error, and no report, if one of these checks fails. No
 
 - That the layout gives each skill a bit of its own. The proofs rely on this, and on nothing else about
   how the layout is chosen.
-- That each run of sets lies within the list, and that each verdict is on an unsettled skill, including
-  those that are replayed for a child who is called back.
+- That each run of sets lies within the list, and that each verdict is on an unsettled skill and
+  each `+` on one that isn't known, including those that are replayed for a child who is called back.
 - Indexes and sums that aren't proved safe.
 
 ## What's only tested
@@ -133,9 +171,13 @@ The program stops with an error, and no report, if one of these checks fails. No
   colon, reading a typed line as a command, and which spellings count as the same name.
 - The printed text: the wording of a question and the names in it, the replies, the report and its
   "Knows up to", and that the report gives the right children to the grouping and names them rightly.
+- The class file: that each line goes to its own child and skill, that a class reads back exactly, that
+  only stale entries are dropped, and that each change is saved before its reply. Kills, power cuts, a
+  failing disk and a second run are simulated, and the built program is really killed as it saves.
 - The options and exit codes, that the sets are in ascending order, and that nothing crashes or hangs.
 
 Whole quizzes on up to forty skills are compared with a plain model, on every question and the whole
 report. Counts are compared with a plain listing on generated lists of up to 400,000 sets. The scripts
 in test/ run the built program at up to ten million sets, and one checks its every question and count
-on random lists. Speed and memory were measured by hand, and no test holds them to a limit.
+on random lists. Another compares saved classes under edited lists with a plain model. Speed and memory
+were measured by hand, and no test holds them to a limit.
