@@ -1,9 +1,10 @@
 # Notes
 
 ## Open questions
-- **Should an entry that's "quietly left out" also leave the class file?** It's taken to stay there,
-  since it may count again after the next edit of the skills. It goes when the entry before it is
-  taken back.
+- **Should today's lesson take a child who isn't ready for it?** The ticket forms its group "from the
+  children who haven't learned that skill yet", but rule 6 says that everyone in a group is ready for
+  its skill. Rule 6 is kept. So a child who lacks the skill, and has a prerequisite of it that's lacking
+  or unsettled, is grouped with the others. If that leaves nobody, the lesson has no group.
 
 ## Rules that must always hold
 1. Every set of skills that respects the prerequisites is considered, once, and no other set is. If
@@ -25,6 +26,9 @@
     is dropped unless I ask.
 11. Noting a learned skill changes only that skill and what it builds on, for that child alone, and
     `u` restores exactly the earlier possibilities.
+12. Naming a lesson changes only the groups. Every question, each child's result and the class file
+    are the same with it or without.
+13. A child who already knows the lesson's skill is never in its group.
 
 ## Other rules that a user would notice
 - Skills keep the file's order, except that one moves down until it follows its prerequisites. The
@@ -49,7 +53,8 @@
   they do in the list of skills. There are no comments. A child's name that couldn't be typed, such as
   `y`, and an entry with no skill or with a control character, are bad lines and not stale ones.
 - A class file that isn't UTF-8 is one that can't be read, and a read-only one is refused at the start.
-- The class file isn't made or touched if the list of skills is refused.
+- The class file isn't made or touched if the list of skills or the lesson is refused. A list that's
+  refused, even for its size, is reported before the lesson, and the lesson before the class file.
 - If the class file is edited or removed during a run, the next change is one that can't be saved, so
   the edit is never overwritten. The report after a failed save leaves out the change that failed.
 - A save writes the whole file afresh, with each skill spelled as in today's list and a blank line
@@ -58,7 +63,9 @@
 The owner has decided these:
 - Every set is held. A 16-bit word for each, under shared high bits, meets the brief.
 - The limit is ten million sets, unless `--limit` gives another, and a list that's over it is refused.
-- Each child is in one group, and the largest group is formed first, even if that makes more groups.
+- Each child is in one group. Today's lesson has the first, however small. After that the largest
+  group is formed first, even if that makes more groups.
+- An entry that's quietly left out stays in the class file.
 - A verdict is taken as true until it's taken back or the skill is noted as learned, and nothing is
   asked twice.
 - At the prompt for a name, anything but a command is a name, with no confirming. The next question
