@@ -17,42 +17,79 @@ fn with_learned(sets: [SkillSet], prerequisites: [SkillSet], learned: Skill) -> 
 
 type Step = record(Skill, Bool) | answer(Bool) | learn(Skill) | take_back
 
-test "it agrees with a stack of filtered copies" (steps: List<Step>) {
+// The real possibilities, beside a plain copy of the sets that are left after each entry.
+type Pair { prerequisites: List<SkillSet>, real: Possibilities, copies: List<List<SkillSet>> }
+
+fn any_pair() -> Pair {
   prerequisites = samples.any_prerequisites(200)
-  var possibilities = unasked(prerequisites)
-  var copies: List<List<SkillSet>> = [consistent.all_sets(prerequisites, 200)]
-  for step in steps {
-    entry: Entry? = match step {
-      :record(skill, is_known) => Entry.of_verdict(skill, is_known)
-      :answer(is_known) => Entry.of_verdict(possibilities.question() else 0, is_known)
-      :learn(skill) => Entry { kind: :learned, skill }
-      :take_back => none
-    }
+  copies: List<List<SkillSet>> = [consistent.all_sets(prerequisites, 200)]
+  Pair { prerequisites, real: unasked(prerequisites), copies }
+}
 
-    latest = copies[copies.size - 1]
-    if entry is some(given) and given.kind is :learned {
-      is_new = given.skill < prerequisites.size and not latest.all(set => has(set, given.skill))
-      expect possibilities.can_record(given) == is_new
-      if is_new {
-        possibilities.record(given)
-        copies.push(with_learned(latest, prerequisites, given.skill))
-      }
-    } else if entry is some(given) {
-      kept = latest.filter(set => skills.members(set).has(given.skill) == given.is_known())
-      is_open = 0 < kept.size < latest.size
-      expect possibilities.tally().is_open(given.skill) == is_open
-      if is_open {
-        possibilities.record(given)
-        copies.push(kept)
-      }
-    } else {
-      expect (possibilities.take_back() is none) == (copies.size == 1)
-      if copies.size > 1 { _ = copies.pop() }
-    }
+fn Pair.latest(self) -> [SkillSet] { @copies[@copies.size - 1] }
 
-    claim possibilities.remaining().sorted() == copies[copies.size - 1]
-    expect possibilities.tally() == Tally.of(copies[copies.size - 1])
+fn Pair.take_step(edit self, step: Step) {
+  entry: Entry? = match step {
+    :record(skill, is_known) => Entry.of_verdict(skill, is_known)
+    :answer(is_known) => Entry.of_verdict(@real.question() else 0, is_known)
+    :learn(skill) => Entry { kind: :learned, skill }
+    :take_back => none
   }
+
+  latest = copy @latest()
+  if entry is some(given) and given.kind is :learned {
+    is_new = given.skill < @prerequisites.size and not latest.all(set => has(set, given.skill))
+    expect @real.can_record(given) == is_new
+    if is_new {
+      @real.record(given)
+      @copies.push(with_learned(latest, @prerequisites, given.skill))
+    }
+  } else if entry is some(given) {
+    kept = latest.filter(set => skills.members(set).has(given.skill) == given.is_known())
+    is_open = 0 < kept.size < latest.size
+    expect @real.tally().is_open(given.skill) == is_open
+    if is_open {
+      @real.record(given)
+      @copies.push(kept)
+    }
+  } else {
+    expect (@real.take_back() is none) == (@copies.size == 1)
+    if @copies.size > 1 { _ = @copies.pop() }
+  }
+
+  // Unlike a test's claims, these have no budget, so they're checked on every step.
+  filter = @real.filters[@real.entries.size]
+  expect @copies[0].filter(set => filter.allows(set)) == @latest()
+  expect @real.tally() == Tally.of(@latest())
+}
+
+test "it agrees with a stack of filtered copies" (steps: List<Step>) {
+  var pair = any_pair()
+  for step in steps {
+    pair.take_step(step)
+    claim pair.real.remaining().sorted() == pair.latest()
+  }
+}
+
+type VerdictStep = record(Skill, Bool) | answer(Bool) | take_back
+
+// The claim above is often skipped: a learned skill's spec uses up the budget, and a claim in a
+// loop is only sampled after its first calls. So this learns nothing, and has one for all steps.
+test "it does so after every verdict and every taking back" (steps: List<VerdictStep>) {
+  var pair = any_pair(), seen = Set<(List<Entry>, List<SkillSet>)>()
+  for step in steps {
+    pair.take_step(match step {
+      :record(skill, is_known) => Step.record(skill, is_known)
+      :answer(is_known) => Step.answer(is_known)
+      :take_back => Step.take_back
+    })
+
+    seen.add((pair.real.entries, pair.latest()))
+  }
+
+  all = pair.copies[0]
+  claim pair.real.all().sorted() == all
+  claim every (entries, sets) in seen { allowed(all, entries) == sets }
 }
 
 test "verdicts are taken back latest first" {
