@@ -5,9 +5,9 @@ import ./tally { Tally, count_having }
 // Everyone in a group is ready for its skill. Pupils are positions in the class.
 pub data Group { skill: Skill, pupils: List<Int> }
 
-// `ready` has the skills that each pupil is ready for. This keeps taking the skill that suits the
-// most pupils who have no group yet, so the largest group is first.
-pub fn form(ready: [SkillSet]) -> List<Group> {
+// `ready` has the skills that each pupil is ready for. Today's `lesson` is first, if it suits
+// anyone. Then this keeps taking the skill that suits the most pupils who have no group yet.
+pub fn form(ready: [SkillSet], lesson: Skill? = none) -> List<Group> {
   claim every group in result {
     group.pupils.size > 0
       and every pupil in group.pupils { 0 <= pupil < ready.size and has(ready[pupil], group.skill) }
@@ -16,17 +16,24 @@ pub fn form(ready: [SkillSet]) -> List<Group> {
   claim every pupil, set in ready { places(result, pupil) == Int(is_ready_for_something(set)) }
   claim every group in result { is_ascending(group.pupils) }
   claim result.all_distinct(group => group.skill)
-  claim every at, group in result { group.is_best_for(left_out(ready, result[..at])) }
+  claim every at, group in result { group.is_best_for(left_out(ready, result[..at]), lesson) }
+
+  // Nobody who is ready for the lesson misses it for the sake of a larger group.
+  claim every pupil, set in ready {
+    if lesson is some(skill) and has(set, skill) {
+      result.size > 0 and result[0].skill == skill and result[0].pupils.has(pupil)
+    }
+  }
 
   var groups = List<Group>(), waiting = copy ready
-  while most_wanted(waiting) is some(skill) {
+  while next_skill(waiting, lesson) is some(skill) {
     invariant every pupil, set in ready {
       places(groups, pupil) == 0 and waiting[pupil] == set
         or places(groups, pupil) == 1 and waiting[pupil] == 0 and is_ready_for_something(set)
     }
 
     invariant waiting == left_out(ready, groups)
-    invariant every at, group in groups { group.is_best_for(left_out(ready, groups[..at])) }
+    invariant every at, group in groups { group.is_best_for(left_out(ready, groups[..at]), lesson) }
 
     // Nobody is left waiting for a skill that has a group, so it can't get a second.
     invariant every group in groups {
@@ -44,10 +51,19 @@ pub spec fn left_out(ready: [SkillSet], groups: [Group]) -> List<SkillSet> {
   range_list(0, ready.size).map(pupil => if places(groups, pupil) == 0 { ready[pupil] } else { 0 })
 }
 
-// The group has everyone who is waiting for its skill, and that's the one that most are.
-pub spec fn Group.is_best_for(self, waiting: [SkillSet]) -> Bool {
-  is_most_wanted(waiting, @skill)
+// The group has everyone who is waiting for its skill, and it's that skill's turn.
+pub spec fn Group.is_best_for(self, waiting: [SkillSet], lesson: Skill?) -> Bool {
+  is_next(waiting, lesson, @skill)
     and every pupil, set in waiting { @pupils.has(pupil) == has(set, @skill) }
+}
+
+// It's the lesson if anyone is waiting for that, and otherwise the skill that most are waiting for.
+pub spec fn is_next(waiting: [SkillSet], lesson: Skill?, next: Skill) -> Bool {
+  if lesson is some(skill) and any set in waiting { has(set, skill) } {
+    next == skill
+  } else {
+    is_most_wanted(waiting, next)
+  }
 }
 
 // In a tie, it's the earliest skill.
@@ -70,6 +86,11 @@ pub spec fn places(groups: [Group], pupil: Int) -> Int {
 
 pub spec fn is_ready_for_something(ready: SkillSet) -> Bool {
   any skill in 0..max_skills { has(ready, skill) }
+}
+
+fn next_skill(waiting: [SkillSet], lesson: Skill?) -> Skill? {
+  if lesson is some(skill) and waiting.any(set => has(set, skill)) { return skill }
+  most_wanted(waiting)
 }
 
 fn most_wanted(waiting: [SkillSet]) -> Skill? {

@@ -25,3 +25,30 @@ test "no skill would have made a larger group of those who were left" (sets: Lis
 
   expect left.all(pupil => ready[pupil] == 0)
 }
+
+test "the lesson's group is first however small, and the rest are formed without its pupils" {
+  expect form([0b110, 0b100, 0b001, 0b110, 0b001, 0b100, 0b100], lesson: 1) == [
+    Group { skill: 1, pupils: [0, 3] },
+    Group { skill: 2, pupils: [1, 5, 6] },
+    Group { skill: 0, pupils: [2, 4] },
+  ]
+
+  expect form([0b01, 1 << 39 | 0b01, 0b10, 0b10], lesson: 39) == [
+    Group { skill: 39, pupils: [1] },
+    Group { skill: 1, pupils: [2, 3] },
+    Group { skill: 0, pupils: [0] },
+  ]
+}
+
+type FewSkills = Int where 0 <= it <= 8
+
+test "the others are grouped as if the lesson's pupils were away" (
+  sets: List<u8>,
+  lesson: FewSkills,
+) {
+  ready = sets.map(set => u64(set))
+  pupils = List.filled_by(ready.size, pupil => pupil).filter(pupil => has(ready[pupil], lesson))
+  others = form(ready.map(set => if has(set, lesson) { 0 } else { set }))
+  expect form(ready, lesson)
+    == if pupils.is_empty() { others } else { [Group { skill: lesson, pupils }] + others }
+}

@@ -17,14 +17,19 @@ pub fn of_pupil(curriculum: Curriculum, pupil: Pupil) -> Text {
     + labeled("  Not settled", curriculum.names_of(placement.unsettled))
 }
 
-pub fn of_class(curriculum: Curriculum, pupils: [Pupil]) -> Text {
+pub fn of_class(curriculum: Curriculum, pupils: [Pupil], lesson: Skill? = none) -> Text {
   if pupils.is_empty() { return "Nobody was tested.\n" }
 
   var text = "WHAT EACH PUPIL KNOWS\n"
   for pupil in pupils { text.add(of_pupil(curriculum, pupil)) }
 
   text.add("\nGROUPS THAT CAN LEARN TOGETHER\n")
-  for group in groups.form(pupils.map(pupil => pupil.placement.ready)) {
+  formed = groups.form(pupils.map(pupil => pupil.placement.ready), lesson)
+  if lesson is some(skill) and not formed.any(group => group.skill == skill) {
+    text.add(labeled("No group for today's lesson", curriculum.names[skill]))
+  }
+
+  for group in formed {
     names = group.pupils.map(position => as_listed(pupils[position].name)).join(", ")
     text.add(labeled(curriculum.names[group.skill], names))
   }

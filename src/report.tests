@@ -43,6 +43,22 @@ test "the report has each pupil, and then the groups and whoever is in none" {
 }
 
 expect of_class(sums(), []) == "Nobody was tested.\n"
+expect of_class(sums(), [], lesson: 0) == "Nobody was tested.\n"
+
+test "today's lesson takes just the pupils who are ready for it, or says that it has none" {
+  others = [
+    pupil("Luis", 0b0001, 0, 0b0110),       // lacks Multiply, and Add too
+    pupil("Sami", 0b0001, 0b0010, 0b0100),  // lacks Multiply, and may lack Add
+    pupil("Rosa", 0b0011, 0b1000, 0b0100),  // may know Multiply
+    pupil("Inti", 0b1111, 0, 0),
+  ]
+
+  rest = "Subtract: Luis, Sami, Rosa\nNo group, since every skill is known: Inti\n"
+  expect of_class(sums(), others, lesson: 3)
+    .ends_with("TOGETHER\nNo group for today's lesson: Multiply\n{rest}")
+  expect of_class(sums(), others + [pupil("Ana", 0b0011, 0, 0b1100)], lesson: 3)
+    .ends_with("TOGETHER\nMultiply: Ana\n{rest}")
+}
 
 table Piece | written: Str {
   surname   | "Quispe"
