@@ -1,4 +1,4 @@
-// knows SKILLS [--limit N] [--class FILE [--drop-stale]]
+// knows SKILLS [--limit N] [--class FILE [--drop-stale]] [--lesson SKILL]
 import cli
 import io
 import system
@@ -9,6 +9,7 @@ import ./classroom { Classroom }
 import ./command { Command }
 import ./curriculum { Curriculum }
 import ./quiz { Quiz }
+import ./skills { Skill }
 
 const lost_output: u8 = 101
 
@@ -21,9 +22,12 @@ data Options {
   limit: Limit = 10_000_000,  // the most skill sets to hold, at about 2 bytes each
   class: cli.File?,           // keep the class in this file, from one sitting to the next
   drop_stale: Bool,           // remove the saved entries that no longer fit the skills
+  lesson: cli.AnyText?,       // form the group for this skill first
 } where class is not none or not drop_stale, "--drop-stale needs --class"
 
-Options is cli.Cli { skills as "SKILLS", class as "--class FILE" }
+Options is cli.Cli {
+  skills as "SKILLS", class as "--class FILE", lesson as "--lesson SKILL"
+}
 
 fn report_error(exit_code: u8, message: Str) -> u8 {
   io.report(exit_code, "knows: {system.unquoted_line(message)}")
@@ -74,6 +78,14 @@ fn main() -> u8 {
     return report_error(1, "{file.text()}: {problem}. Add prerequisites, or raise --limit.")
   }
 
+  var lesson: Skill? = none
+  if options.lesson?.text() is some(name) {
+    lesson = curriculum.find(name)
+    if lesson is none {
+      return report_error(2, "--lesson: \"{name}\" isn't in the list of skills")
+    }
+  }
+
   var classroom = Classroom.new(curriculum, catalog), kept_in: ClassFile? = none
   if options.class is some(class) {
     kept_in = ClassFile.open(class.path(), edit classroom, options.drop_stale) catch e {
@@ -88,6 +100,8 @@ fn main() -> u8 {
   exit_code = converse(edit quiz, edit kept_in)
 
   // After a failure the entries so far are still worth a report, but not one that wasn't saved.
-  print(if kept_in is some(kept) { quiz.report_on(kept.pupils) } else { quiz.report() })
+  print(
+    if kept_in is some(kept) { quiz.report_on(kept.pupils, lesson) } else { quiz.report(lesson) }
+  )
   exit_code
 }

@@ -123,10 +123,11 @@ pub fn Quiz.handle(edit self, typed: Command) -> Text {
   }
 }
 
-pub fn Quiz.report(self) -> Text { @report_on(@classroom.pupils) }
+// The quiz doesn't keep today's lesson, so that can change nothing but the report.
+pub fn Quiz.report(self, lesson: Skill? = none) -> Text { @report_on(@classroom.pupils, lesson) }
 
-pub fn Quiz.report_on(self, pupils: [classroom.Pupil]) -> Text {
-  "\n" + report.of_class(@classroom.curriculum, pupils)
+pub fn Quiz.report_on(self, pupils: [classroom.Pupil], lesson: Skill?) -> Text {
+  "\n" + report.of_class(@classroom.curriculum, pupils, lesson)
 }
 
 fn Quiz.record(edit self, entry: Entry) {
