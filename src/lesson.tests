@@ -1,6 +1,7 @@
 // These tests run the real main with --lesson, on a simulated machine.
 import server/scenarios { CommandResult, read_file, run_command, start_command, write_file }
 import ./main as knows
+import ./model { Step }
 
 const sums = "Count\nAdd: Count\nSubtract: Count\nMultiply: Add\nDivide: Multiply, Subtract\n"
 const with_class = "skills.txt --class class.txt"
@@ -276,5 +277,40 @@ test "after a change that can't be saved, the lesson's group is as it was saved"
     process.type_text("+ 3\n")
     expect process.wait_for_exit(1s) == 2
       and process.stdout().ends_with("TOGETHER\nSubtract: Ana\n")
+  })
+}
+
+table Lesson | listed: Str {
+  count      | "Count"
+  add        | "Add"
+  subtract   | "Subtract"
+  multiply   | "Multiply"
+  divide     | "Divide"
+}
+
+type FewSteps = List<Step> where it.size <= 30
+
+fn split_at_groups(ran: CommandResult) -> (Str, Str?) {
+  ran.stdout.cut_text("GROUPS THAT CAN LEARN TOGETHER\n")
+}
+
+test "a lesson changes only the groups, and its group has nobody who knows it" (
+  lesson: Lesson,
+  steps: FewSteps,
+) with scenarios {
+  input = ([Step.switch_to(:ana)] + steps).map(step => step.within(5).typed()).join("")
+  with_tool(() => {
+    plain = run_command("skills.txt --class plain.txt", input: input)
+    ran = run_command("{with_class} --lesson {lesson.listed}", input: input)
+    expect plain.exit_code == 0 and ran.exit_code == 0
+    expect split_at_groups(ran).0 == split_at_groups(plain).0
+    expect read_file("class.txt") == read_file("plain.txt")
+
+    groups = split_at_groups(ran).1 else return
+    group = groups.lines()[0].strip_prefix("{lesson.listed}: ") else return
+    for name in group.split(',') {
+      listing = run_command(with_class, input: "{name}\nl\n").stdout
+      expect listing.contains("  {lesson.listed.pad_end(8)}  ready to learn\n")
+    }
   })
 }

@@ -343,7 +343,8 @@ test "lists and typed lines that look the same give quizzes that look the same" 
   })
 }
 
-// Types the steps at the real main, and expects the model's questions and its whole report.
+// Types the steps at the real main, and expects the model's questions and its whole report. It does
+// that both with no lesson and with one.
 fn expect_as_model(needs: [List<Int>], steps: [Step]) {
   var model = Model.new(needs), input = "", questions = List<Text>()
   for step in steps {
@@ -353,11 +354,15 @@ fn expect_as_model(needs: [List<Int>], steps: [Step]) {
   }
 
   scenarios.run(main, autostart: false, files: [("skills", model.file().bytes)], () => {
-    ran = run_command("skills", input: input)
-    report = model.report()
-    expect ran.exit_code == 0 and ran.stdout.last_bytes(report.size) == report
-    expect ran.stdout.lines().filter(line => line.starts_with("Does ")).map(line => copy line)
-      == questions
+    lessons: List<Int?> = [none, Sim.below(needs.size)]
+    for lesson in lessons {
+      option = if lesson is some(skill) { " --lesson {skill}" } else { "" }
+      ran = run_command("skills{option}", input: input)
+      report = model.report(lesson)
+      expect ran.exit_code == 0 and ran.stdout.last_bytes(report.size) == report
+      expect ran.stdout.lines().filter(line => line.starts_with("Does ")).map(line => copy line)
+        == questions
+    }
   })
 }
 
@@ -371,12 +376,7 @@ test "a quiz on six skills matches the model" (
   needs = List.filled_by(6, skill => links.filter(link => link.0 == skill).map(link => Int(link.1)))
 
   // Most of the skills that are chosen have to be on the list.
-  on_the_list = steps.map(step => match step {
-    :choose(skill, is_known) => Step.choose(skill % 7, is_known)
-    :learn(skill) => Step.learn(skill % 7)
-    else => step
-  })
-
+  on_the_list = steps.map(step => step.within(7))
   expect_as_model(needs, [Step.switch_to(:ana)] + on_the_list)
 }
 

@@ -17,6 +17,15 @@ pub fn Step.typed(self) -> Text {
   }
 }
 
+// Keeps a chosen skill among the first `count`.
+pub fn Step.within(self, count: Int) -> Step {
+  match self {
+    :choose(skill, is_known) => :choose(skill % count, is_known)
+    :learn(skill) => :learn(skill % count)
+    else => self
+  }
+}
+
 // A skill is named by its number, and only needs earlier ones.
 pub type Model {
   needs: List<List<Int>>,
@@ -124,11 +133,11 @@ fn Model.ready(self, child: Child) -> List<Int> {
     .filter(skill => sets.all(set => not set[skill] and @needs[skill].all(need => set[need])))
 }
 
-pub fn Model.report(self) -> Text {
+pub fn Model.report(self, lesson: Int?) -> Text {
   if @entries.is_empty() { return "\nNobody was tested.\n" }
 
   pupils = @entries.keys().map(child => @about(child)).join("")
-  "\nWHAT EACH PUPIL KNOWS\n{pupils}\nGROUPS THAT CAN LEARN TOGETHER\n{@groups()}"
+  "\nWHAT EACH PUPIL KNOWS\n{pupils}\nGROUPS THAT CAN LEARN TOGETHER\n{@groups(lesson)}"
 }
 
 fn Model.about(self, child: Child) -> Text {
@@ -141,9 +150,20 @@ fn Model.about(self, child: Child) -> Text {
     + line("  Not settled", numbers(unsettled))
 }
 
-fn Model.groups(self) -> Text {
+fn Model.groups(self, lesson: Int?) -> Text {
   ready = Map.of(@entries.keys(), child => (child, @ready(child)))
   var left = @entries.keys(), text = ""
+  if lesson is some(skill) {
+    attending = left.filter(child => ready[child].has(skill))
+    text = if attending.is_empty() {
+      "No group for today's lesson: {skill}\n"
+    } else {
+      line("{skill}", names(attending))
+    }
+
+    left.retain(child => not attending.has(child))
+  }
+
   while left.any(child => not ready[child].is_empty()) {
     best = @skills().min_by(skill => -left.count(child => ready[child].has(skill)))
       else panic("there are no skills")

@@ -30,14 +30,14 @@ def any_child(needs, level):
     return known
 
 
-def place_class(lines, levels, set_count):
+def place_class(lines, levels, set_count, lesson=None):
     needs = read_skills(lines)
     children = {f"Child{n}": any_child(needs, level) for n, level in enumerate(levels)}
     with open("skills.txt", "w", encoding="utf-8") as file:
         file.write("\n".join(lines))
 
     program = subprocess.Popen(
-        [os.environ["PROGRAM"], "skills.txt"],
+        [os.environ["PROGRAM"], "skills.txt"] + (["--lesson", lesson] if lesson else []),
         stdin=subprocess.PIPE, stdout=subprocess.PIPE, encoding="utf-8", bufsize=1,
     )
     waits = []
@@ -65,6 +65,9 @@ def place_class(lines, levels, set_count):
     report = program.communicate("q\n")[0]
     assert program.returncode == 0
     check_report(report, children, needs)
+    if lesson:
+        attending = [name for name, known in children.items() if lesson in ready_for(known, needs)]
+        assert f"TOGETHER\n{lesson}: {', '.join(attending)}\n" in report
     print(f"{set_count:,} sets, {len(children)} children: the longest wait was {max(waits):.3f} s")
 
 
@@ -101,3 +104,6 @@ place_class(chains + [f"lone{n}" for n in range(7)], range(36), 10_000_000)
 base = [f"base{n}" for n in range(23)]
 tower = [f"top{n}: " + (f"top{n - 1}" if n else ", ".join(base)) for n in range(17)]
 place_class(base + tower, [0, 12, 23, 30, 40], 2**23 + 17)
+
+place_class(sample, range(41), 49_440, lesson="Count soles and céntimos")
+place_class(chains + [f"lone{n}" for n in range(7)], range(36), 10_000_000, lesson="c3.2")
