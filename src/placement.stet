@@ -43,6 +43,13 @@ pub simd fn Placement.of(possibilities: Possibilities, prerequisites: [SkillSet]
     }
   }
 
+  // Nor is the child set one that's already known, or may be.
+  claim every skill in 0..max_skills {
+    if has(result.ready, skill) {
+      not has(result.known, skill) and not has(result.unsettled, skill)
+    }
+  }
+
   proof counts_decide(sets)
   tally = possibilities.tally()
   known = skills.set_where(skill => tally.having[skill] == tally.total)
