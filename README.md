@@ -62,6 +62,22 @@ on become known, whatever you said before. Every other skill stays known, lackin
 child who was fully placed needs no more questions. Like `u`, it works after the result or a pause too,
 and needs no class file.
 
+## Today's lesson
+
+The report forms the largest group first. If you've prepared a lesson, name its skill, in any case or
+spacing, and its group is formed first instead, however small it is:
+
+    tmp/knows arithmetic.txt --class class.txt --lesson "Add with carrying"
+
+It's the first line of the groups, and has each child who is ready to learn that skill when the report
+is printed: they haven't learned it yet, and they know all that it builds on. The other children are
+then grouped as usual. That includes a child for whom the skill is unsettled, and one who lacks it but
+has a prerequisite that's lacking or unsettled. If nobody is ready for it, the line is
+`No group for today's lesson: Add with carrying`.
+
+Only the groups change. The option needs no class file, and isn't saved in one. A skill that isn't
+listed is a wrong option, and the class file is then neither made nor touched.
+
 ## The class file
 
 `--class FILE` keeps the class in FILE, which is made if it's missing. Without it nothing is written,
@@ -138,7 +154,8 @@ the longer arguments are in src/proofs/.
   called up, there's a question unless every skill is settled.
 - **Readiness.** A skill is known exactly when every remaining set has it, and unsettled when only
   some do. A child is ready for it exactly when its prerequisites are known and no remaining set has
-  it. What's kept for each child's report always follows from that child's entries as they stand.
+  it, so never when it's known or unsettled. What's kept for each child's report always follows from
+  that child's entries as they stand.
 - **Taking back.** It drops the latest entry and no other, which restores exactly the earlier sets
   and counts.
 - **The class.** No command changes or removes any child but the one who was called up. A name leads
@@ -149,8 +166,9 @@ the longer arguments are in src/proofs/.
   exactly when every remaining set agrees with it, and contradicted exactly when it's a `yes` or `no`
   that none agrees with. Otherwise it's recorded. Reading and saving the file are only tested.
 - **The groups.** Everyone in a group is ready for its skill, and each child who is ready for something
-  is in exactly one group, once. No skill has two groups. Each group is the largest that could be made
-  of the children who were left, and a tie goes to the earliest skill.
+  is in exactly one group, once. No skill has two groups. If anyone is ready for today's lesson, the
+  first group is for that, and has all of them. Each other group is the largest that could be made of
+  the children who were left, and a tie goes to the earliest skill.
 
 The proofs start from the prerequisites and commands as they've been read, and stop short of the
 printed words. They're about calls that return, so they don't rule out a crash or a hang.
@@ -171,13 +189,15 @@ The program stops with an error, and no report, if one of these checks fails. No
   colon, reading a typed line as a command, and which spellings count as the same name.
 - The printed text: the wording of a question and the names in it, the replies, the report and its
   "Knows up to", and that the report gives the right children to the grouping and names them rightly.
+- `--lesson`: that the skill you name is the one that's given to the grouping, and that the questions,
+  each child's result and the class file are the same with it or without.
 - The class file: that each line goes to its own child and skill, that a class reads back exactly, that
   only stale entries are dropped, and that each change is saved before its reply. Kills, power cuts, a
   failing disk and a second run are simulated, and the built program is really killed as it saves.
 - The options and exit codes, that the sets are in ascending order, and that nothing crashes or hangs.
 
 Whole quizzes on up to forty skills are compared with a plain model, on every question and the whole
-report. Counts are compared with a plain listing on generated lists of up to 400,000 sets. The scripts
-in test/ run the built program at up to ten million sets, and one checks its every question and count
-on random lists. Another compares saved classes under edited lists with a plain model. Speed and memory
-were measured by hand, and no test holds them to a limit.
+report, with a lesson and without. Counts are compared with a plain listing on generated lists of up to
+400,000 sets. The scripts in test/ run the built program at up to ten million sets, and one checks its
+every question and count on random lists. Another compares saved classes under edited lists with a plain
+model. Speed and memory were measured by hand, and no test holds them to a limit.
