@@ -142,29 +142,30 @@ really holds, and the vector code that counts them. `stet prove --list-claims` p
 the longer arguments are in src/proofs/.
 
 - **The sets.** Every set that respects the prerequisites is held once, and no other set is. A list is
-  refused for its size exactly when it has more such sets than the limit. Each list that's read has
-  every skill after its prerequisites, as that needs.
-- **The counts.** The two numbers that go into a question are those of the sets that the child's
-  entries leave, even if they were remembered from another child. A verdict rules out just the sets
+  refused for its size exactly when it has more such sets than the limit. The skills are always
+  numbered so that each comes after its prerequisites.
+- **The counts.** A child's entries are your verdicts and each `+`. In "4 of 8 possibilities", both
+  numbers are exact counts of the sets that those entries leave. A verdict rules out just the sets
   that disagree with it, and at least one set is always left.
-- **Since learned.** It makes that skill known, with all that it builds on, and leaves every other skill
+- **Since learned.** `+` makes that skill known, with all that it builds on, and leaves every other skill
   known, lacking or unsettled, as it was.
-- **The question.** No skill splits those sets more evenly than the one that's waiting, and a tie goes
-  to the earliest. It's never a settled skill. After an entry is made or taken back, or a child is
-  called up, there's a question unless every skill is settled.
+- **The question.** No skill splits the remaining sets more evenly than the one you're asked about, and
+  a tie goes to the earliest. It's never a settled skill. After an entry is made or taken back, or a
+  child is called up, there's a question unless every skill is settled.
 - **Readiness.** A skill is known exactly when every remaining set has it, and unsettled when only
   some do. A child is ready for it exactly when its prerequisites are known and no remaining set has
-  it, so never when it's known or unsettled. What's kept for each child's report always follows from
-  that child's entries as they stand.
-- **Taking back.** It drops the latest entry and no other, which restores exactly the earlier sets
-  and counts.
+  it, so never when it's known or unsettled. Each child's result always follows from that child's
+  entries as they stand.
+- **Taking back.** Of the entries that count under today's list, `u` drops the latest and no other.
+  That restores exactly the earlier sets and counts. It also silently deletes any left-out entries that
+  follow that one in the class file. That part is only tested.
 - **The class.** No command changes or removes any child but the one who was called up. A name leads
   to its own child, even after another is removed, and that child carries on from just their own
   entries. `y`, `n` and `+` record that entry on the skill that was asked about or chosen, and a command
   that's refused changes nothing about the class or the question. No command but `q` ends the quiz.
-- **A saved entry.** Once it's been read, it changes only the child who is called up. It's left out
-  exactly when every remaining set agrees with it, and contradicted exactly when it's a `yes` or `no`
-  that none agrees with. Otherwise it's recorded. Reading and saving the file are only tested.
+- **A saved entry.** An entry for a listed skill is left out exactly when the child's earlier entries
+  already show it, and is stale exactly when it's a `yes` or `no` that they contradict. Otherwise it
+  counts, and changes no other child. Reading and saving the file are only tested.
 - **The groups.** Everyone in a group is ready for its skill, and each child who is ready for something
   is in exactly one group, once. No skill has two groups. If anyone is ready for today's lesson, the
   first group is for that, and has all of them. Each other group is the largest that could be made of
@@ -192,8 +193,9 @@ The program stops with an error, and no report, if one of these checks fails. No
 - `--lesson`: that the skill you name is the one that's given to the grouping, and that the questions,
   each child's result and the class file are the same with it or without.
 - The class file: that each line goes to its own child and skill, that a class reads back exactly, that
-  only stale entries are dropped, and that each change is saved before its reply. Kills, power cuts, a
-  failing disk and a second run are simulated, and the built program is really killed as it saves.
+  left-out entries stay until `u` deletes them, that `--drop-stale` drops only stale ones, and that each
+  change is saved before its reply. Kills, power cuts, a failing disk and a second run are simulated,
+  and the built program is really killed as it saves.
 - The options and exit codes, that the sets are in ascending order, and that nothing crashes or hangs.
 
 Whole quizzes on up to forty skills are compared with a plain model, on every question and the whole
