@@ -42,3 +42,62 @@ Each of these follows README.md or NOTES.md, but could hurt.
   A read-only file and a real power cut weren't tried.
 - Sixty children on tangled lists of up to 8.9 million sets took about 0.1 s. Opening a class of 50,000
   and making two changes took 1.1 s.
+
+## 2027-01-07, a second review, at ed8f660
+One bug, which needs a damaged class file. No panic or slow case was found. The code hasn't changed since
+the review above, so its bug and its six points stand.
+
+### Bug: `--drop-stale` can give one child's entries to another
+- **Input:** a class file in which a `pupil:` line has run on to the entry before it. That happens when a
+  line break is deleted, or when two class files are joined and the first was edited and has no final
+  line break. Each of these two files opens by itself:
+
+      printf 'Count\nAdd: Count\n' > skills.txt
+      printf 'pupil: Luis\nyes: Count' > a.txt
+      printf 'pupil: Ana\nyes: Add\n' > b.txt
+      cat a.txt b.txt > class.txt
+      tmp/main skills.txt --class class.txt < /dev/null
+      tmp/main skills.txt --class class.txt --drop-stale < /dev/null
+
+- **Right answer:** both runs refuse line 2, and leave the file as it is. Rule 10 says that an entry only
+  ever counts for the child it was given for. No skill's name can have a colon, so no edit of the list
+  made `yes: Countpupil: Ana` stale, and README.md says that bad lines are still refused.
+- **What it did:** the first run says `"Countpupil: Ana" isn't in the list of skills. To drop such entries,
+  add --drop-stale.` The second prints `Dropped for Luis: yes: Countpupil: Ana`, and exits with 0. Ana is
+  gone, and her verdict is saved as Luis's, so he "knows 2 of 2 skills" though he was never tested on Add.
+  The odd text in those two messages is the only warning.
+
+### For the owner to decide
+Each of these can be squared with README.md and NOTES.md, but could hurt.
+
+1. **`--drop-stale` with the wrong list erases every entry, and keeps no copy.** Open the arithmetic class
+   with a list of reading skills. The refusal names one entry and suggests the option, which then leaves
+   just the children's names. The `Dropped for` lines are the only record, and come after the save. If
+   the output can't be written, or the disk fails at the end of that save, there are none.
+2. **A true history can become stale.** With `Count` and `Shapes` unlinked, give Luis `n`, `+1` and `y`.
+   Change the list to `Shapes: Count`, and `yes: Shapes` is refused as contradicted, though he'd learned
+   Count by then. With `--drop-stale` he's put in the group for Shapes, which you last said that he knows.
+3. **Removing a skill can undo what was learned with it.** With README.md's five skills, `no: Count` and
+   `learned: Add` mean that Luis knows Count. Take Add out of the list, and use `--drop-stale`. The one
+   line that's dropped names Add, but he now lacks Count, and is put in its group without a question.
+4. **A change that "can't be saved" may be in the file,** if the disk fails at the end of the save. Rule 9
+   allows that, but the message and the report both say that it wasn't made. If it was a `u`, typing it
+   again at the next sitting takes back a second entry.
+5. **"Whatever their spacing" doesn't cover a missing space.** `Quispe, Ana` and `Quispe,Ana` are two
+   children, and `--lesson "Add 1+1"` doesn't find `Add 1 + 1`.
+6. **A class file that's cut short may open with no warning,** as after a bad copy. If the cut is in
+   `yes: Count to 100`, it can count as `yes: Count to 10`. The program's own saves never left such a file.
+
+### What was tried
+- 467 runs of the built program, each with one file, input or output call made to fail by strace. The
+  class file was always as last printed, or one change on. Each save syncs the file, renames it and syncs
+  the folder before its reply. A full disk, and one with no locks or no permissions, lost nothing.
+- Closed standard streams, a full output, and input that doesn't block. At a terminal: Ctrl-C, a hang-up,
+  a resize, an arrow key, Ctrl-D in mid-line, and a second run while the first is suspended.
+- A class file's mode, which is kept, a dangling link, a name of 255 bytes or not in UTF-8, and a hard
+  link, whose other name keeps the old class. Lists in UTF-16 and Latin-1, and repeated options.
+- A search through about 75,000 lists of forty skills for the slowest and the largest. The worst took
+  28 MB, and 0.44 s for sixty children with random entries. With `--limit` raised, every count in a quiz
+  on 2^31 and 2^32 sets was right, and 2^40 sets stopped at once with 102.
+- Not tried: a real power cut, or a really read-only file, since this review ran as root. When the open
+  was made to fail as it would for such a file, the run was refused at the start.
