@@ -257,6 +257,35 @@ test "--drop-stale excuses no bad line, and needs --class" with scenarios {
   })
 }
 
+test "an entry whose skill has a colon or a comma is a bad line, and never stale" with scenarios {
+  (class, line) = each(
+    ("pupil: Luis\nyes: Countpupil: Ana\nyes: Add\n", 2),
+    ("pupil: Quispe, Ana: grade 2\nyes: Count\nyes: Add, Subtract\n", 3),
+  )
+
+  refused = CommandResult {
+    exit_code: 1,
+    stderr: "knows: class.txt: line {line}: expected \"pupil:\" and a name, "
+      + "or \"yes:\", \"no:\" or \"learned:\" and a skill\n",
+  }
+
+  with_tool(() => {
+    scenarios.write_file("class.txt", class)
+    expect run_command(with_class + each(" --drop-stale", ""), input: "q\n") == refused
+    expect read_file("class.txt") == class
+  })
+}
+
+test "such a line is refused even after a stale one" with scenarios {
+  class = "pupil: Quispe, Ana: grade 2\nno: Halves\nyes: Add, Subtract\n"
+  with_tool(() => {
+    scenarios.write_file("class.txt", class)
+    ran = run_command("{with_class} --drop-stale", input: "q\n")
+    expect ran.exit_code == 1 and ran.stdout == "" and ran.stderr.contains("line 3:")
+    expect read_file("class.txt") == class
+  })
+}
+
 test "stale entries are dropped all at once or not at all" with scenarios {
   with_tool(() => {
     scenarios.write_file("class.txt", "pupil: Ana\nyes: Shapes\nyes: Add\nno: Count\n")
