@@ -107,3 +107,73 @@ test "whatever is typed, the class reads back exactly" (lines: List<Line>) {
     expect loaded(text_of(quiz.classroom)).pupils == quiz.classroom.pupils
   }
 }
+
+// The list has the first three.
+table Named | written: Str {
+  count     | "Count"
+  add       | "Add"
+  divide    | "Divide"
+  shapes    | "Shapes"
+  halves    | "Halves; by eye"
+}
+
+type Ending = line_break | blank_line | lost | space
+data Row { starts_pupil: Bool, kind: Kind, skill: Named, ending: Ending }
+
+test "whichever entries run on to the next line, no child is lost or gets another's" (
+  rows: List<Row>,
+) {
+  var text = "", given = List<Saved>(), names = List<Text>(), first_joined: Int? = none
+  for at, row in rows {
+    if at == 0 or row.starts_pupil {
+      names.push("Quispe, Ana: {at}")
+      text.add("pupil: Quispe, Ana: {at}\n")
+    }
+
+    given.push(Saved { pupil: names[names.size - 1], kind: row.kind, skill: row.skill.written })
+    text.add("{row.kind.name}: {row.skill.written}")
+    if row.ending is :lost | :space and at + 1 < rows.size and first_joined is none {
+      first_joined = text.count("\n") + 1
+    }
+
+    text.add(match row.ending {
+      :line_break => "\n"
+      :blank_line => "\n\n"
+      :lost => ""
+      :space => " "
+    })
+  }
+
+  var classroom = loaded("")
+  dropped = load(edit classroom, text, true) catch Refusal(refusal) {
+    expect refusal.line == first_joined and not refusal.message().contains("--drop-stale")
+    return
+  }
+
+  expect classroom.pupils.map(pupil => pupil.name) == names
+  for pupil in classroom.pupils {
+    kept = pupil.entries + pupil.left_out.map(left => left.entry)
+    accounted_for = kept.map(it => "{it.kind.name}: {classroom.curriculum.names[it.skill]}")
+      + written_for(pupil.name, dropped)
+    expect accounted_for.sorted() == written_for(pupil.name, given).sorted()
+  }
+}
+
+fn written_for(name: Str, entries: [Saved]) -> List<Text> {
+  entries.filter(it => it.pupil == name).map(it => "{it.kind.name}: {it.skill}")
+}
+
+fn can_be_listed(name: Str) -> Bool {
+  (Curriculum.parse("{name}:") catch _ { return false }).find(name) is not none
+}
+
+test "an entry is called stale only if another list could have its skill" {
+  alphabet = ["a", " ", ":", ",", ";", "：", "，", "\t", "\u{1b}", "\u{200b}"]
+  name = each(alphabet) + each(alphabet) + each(alphabet)
+  _ = loaded("pupil: Ana\n{each(Kind.all).name}: {name}") catch Refusal(refusal) {
+    expect (refusal.problem.stale_entry() is not none) == can_be_listed(name)
+    return
+  }
+
+  panic("it was accepted")
+}
