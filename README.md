@@ -93,8 +93,9 @@ followed by their entries, oldest first. Blank lines are ignored.
     yes: Add
     learned: Subtract
 
-Any other line, an entry before the first child, or a repeated child is refused. You're told the first
-such line's number, and the file is left as it is.
+Any other line, an entry before the first child, or a repeated child is refused. So is an entry whose
+skill has a colon or a comma, as when it has run on to the next line. A child's name can have either
+mark. You're told the first bad line's number, and the file is left as it is.
 
 Only one run can use a class file at a time. If a change can't be saved, or the file is edited during a
 run, the quiz stops at that change, and prints the report as it was just before.

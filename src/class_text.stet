@@ -76,6 +76,10 @@ fn load_line(edit classroom: Classroom, content: Str) {
   if word == "pupil" { return add_pupil(edit classroom, name) }
 
   kind = Kind.from_name(word) else fail Problem.bad_line
+
+  // No list can have such a skill. The line may have run on to the next child's, so it isn't stale.
+  if name.has(':') or name.has(',') { fail Problem.bad_line }
+
   pupil = classroom.current_pupil() else fail Problem.no_pupil_yet
   saved = Saved { pupil: pupil.name, kind, skill: name }
   skill = classroom.curriculum.find(name) else fail Problem.not_listed(saved)
