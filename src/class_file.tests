@@ -160,6 +160,7 @@ test "after the skills are edited, stale entries are refused until they're dropp
     5 skills, and 10 possible sets of them. Type ? for help.
     Dropped for Luis: no: Multiply
     Dropped for Rosa: no: Add
+    The class as it was is kept in class.txt.before-drop-1
     Class: Luis, Rosa, Inti
 
     Name of the next pupil? (q to finish)
