@@ -69,3 +69,59 @@ test "a class that's opened with the wrong list can be had back from its copy" w
       == ["pupil: Rosa\n", sums_class, "pupil: Inti\n", none]
   })
 }
+
+test "however it stops, what it drops is in the class file or in a whole copy" with scenarios {
+  with_tool(() => {
+    write_file("class.txt", sums_class)
+    ran = simulate(() => run_command(with_wrong_list))
+    scenarios.power_loss()
+
+    (class, kept) = (read_file("class.txt"), read_file("class.txt.before-drop-1"))
+    expect class == sums_class or kept == sums_class
+    expect kept is none or kept == sums_class
+    if ran.stdout.contains("is kept in") { expect kept == sums_class }
+  })
+}
+
+// Only the first of these is saved just as it's written here.
+table Line    | written: Str                 | is_stale: Bool {
+  plain       | "yes: Count\n"               | false
+  oddly_typed | "\u{feff} YES :\tadd \r\n\r" | false
+  not_listed  | "no: Halves\n"               | true
+  contradicts | "yes: Count\nno: Count\n"    | true
+}
+
+type Lines = List<Line> where it.size <= 6
+
+test "a run that drops something makes one exact copy, and no other run makes any" (
+  lines: Lines,
+  has_bad_line: Bool,
+  is_asked: Bool,
+  taken: [Bool; 3],
+) with scenarios {
+  class = "pupil: Ana\n"
+    + lines.map(line => line.written).join("")
+    + if has_bad_line { "Add" } else { "" }
+  path = "./year 2/class.txt"
+  copies = List.filled_by(5, at => "{path}.before-drop-{at + 1}")
+  var expected =
+    List.filled_by(5, at => if taken.get(at) == true { some("old {at}") } else { none })
+  with_tool(() => {
+    write_file(path, class)
+    for at, held in expected {
+      if held is some(text) { write_file(copies[at], text) }
+    }
+
+    option = if is_asked { " --drop-stale" } else { "" }
+    ran = run_command("skills.txt --class '{path}'{option}")
+    if is_asked and not has_bad_line and lines.any(line => line.is_stale) {
+      free = expected.find(none) else panic("every name is taken")
+      expected[free] = class
+      expect ran.stdout.contains("\nThe class as it was is kept in {copies[free]}\nClass: Ana\n")
+    } else {
+      expect read_file(path) == class and not ran.stdout.contains("is kept in")
+    }
+
+    expect copies.map(name => read_file(name)) == expected
+  })
+}

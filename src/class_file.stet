@@ -1,5 +1,6 @@
 // Keeps the class on disk. Each save replaces the whole file, so a crash leaves the old or the new.
 import file_changes { Snapshot }
+import file_details
 import io
 import ./class_text { Saved }
 import ./classroom { Classroom, Pupil }
@@ -19,6 +20,10 @@ pub type ClassFile {
 
 // Fills an empty classroom from the file, which is made if it's missing.
 pub fn ClassFile.open(path: Path, edit classroom: Classroom, drops_stale: Bool) -> ClassFile {
+  // The file isn't replaced until it's been copied, and no later save can drop an entry uncopied.
+  claim before ClassFile.save { file_details.copy_new(path, _) returned _ }
+  claim if succeeds and not result.dropped.is_empty() { file_details.copy_new(path, _) returned _ }
+
   locked = io.open_to_write(path)
   _ = Timer.sleep(head_start)
   lock(locked, path)
