@@ -29,6 +29,8 @@
 12. Naming a lesson changes only the groups. Every question, each child's result and the class file
     are the same with it or without.
 13. A child who already knows the lesson's skill is never in its group.
+14. However the program stops, every entry that `--drop-stale` removes is still in the class file or
+    in a whole copy.
 
 ## Other rules that a user would notice
 - Skills keep the file's order, except that one moves down until it follows its prerequisites. The
@@ -57,6 +59,9 @@
   refused, even for its size, is reported before the lesson, and the lesson before the class file.
 - If the class file is edited or removed during a run, the next change is one that can't be saved, so
   the edit is never overwritten. The report after a failed save leaves out the change that failed.
+- The copy that `--drop-stale` makes has the class file's permissions. It's beside the name as typed,
+  even if that's a link, and a folder or a dangling link counts as taking a name. It stays if the save
+  then fails, so the next try makes another.
 - A save writes the whole file afresh, with each skill spelled as in today's list and a blank line
   between children. A `Dropped for` line spells the skill as the file did.
 

@@ -111,6 +111,9 @@ reorder skills.
   contradict. It's refused like a bad line. If you renamed a skill, rename it in the class file too.
 - With `--drop-stale`, stale entries count for nothing and are removed from the file at once. Each gets
   a line such as `Dropped for Luis: no: Subtract`. Bad lines are still refused.
+- Before it removes anything, `--drop-stale` keeps an exact copy of the file as `FILE.before-drop-N`,
+  with the first N from 1 that isn't taken, and tells you that name. If the copy can't be made, the
+  class file is left as it is.
 
 ## The limit
 
@@ -119,8 +122,8 @@ prerequisites between them. `--limit N` changes that number.
 
 It exits with 1 for a list that has a mistake or is over the limit, or a class file with a refused line.
 It exits with 2 for a wrong option, input that can't be read, or a class file that can't be saved or
-that another run is using. It stops with 101 if its output can't be written, and with 102 if `--limit`
-lets in more sets than it can get memory for.
+copied, or that another run is using. It stops with 101 if its output can't be written, and with 102 if
+`--limit` lets in more sets than it can get memory for.
 
 ## Speed and size
 

@@ -3,4 +3,7 @@ stet 55 sha384:26ddffcae810c9e652173bd82c143449b901fbec22662ef3d37be99e9c436ea6b
 // All that this program may access. If its code needs more, stet check says what to add.
 limits src/main.stet
   may read args
-  may edit $--class
+  // The copies that --drop-stale makes are beside the class file, which can be in any folder, and
+  // no list of places can say that. So just one module may write.
+  may edit anything
+  only src/class_file may use files except files.read

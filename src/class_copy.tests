@@ -125,3 +125,14 @@ test "a run that drops something makes one exact copy, and no other run makes an
     expect copies.map(name => read_file(name)) == expected
   })
 }
+
+test "if the copy can't be made, the class file is left as it is" with scenarios {
+  with_tool(() => {
+    write_file("class.txt", sums_class)
+    scenarios.main_host().edit_disk(disk => { disk.free_bytes = sums_class.size - 1 })
+    ran = run_command(with_wrong_list, input: "Rosa\n")
+    expect ran.exit_code == 2 and ran.stdout == ""
+    expect ran.stderr.starts_with("knows: can't copy the class file: ")
+    expect read_file("class.txt") == sums_class and read_file("class.txt.before-drop-1") is none
+  })
+}

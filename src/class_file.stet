@@ -1,4 +1,5 @@
 // Keeps the class on disk. Each save replaces the whole file, so a crash leaves the old or the new.
+import cli
 import file_changes { Snapshot }
 import file_details
 import io
@@ -9,29 +10,56 @@ import ./classroom { Classroom, Pupil }
 // it's slower than that, it's the one that stops, and still nothing is lost.
 const head_start = 50ms
 
-// `text` and `pupils` are as they were last read or saved. `locked` keeps other runs out.
+// `text` and `pupils` are as they were last read or saved. `locked` keeps other runs out. If any
+// entries were `dropped`, `copy_name` is the file that still has them.
 pub type ClassFile {
   path: Path,
   locked: io.File,
   text: Text,
   pub readonly pupils: List<Pupil>,
   pub readonly dropped: List<Saved>,
+  pub readonly copy_name: Text? = none,
 }
 
-// Fills an empty classroom from the file, which is made if it's missing.
-pub fn ClassFile.open(path: Path, edit classroom: Classroom, drops_stale: Bool) -> ClassFile {
-  // The file isn't replaced until it's been copied, and no later save can drop an entry uncopied.
-  claim before ClassFile.save { file_details.copy_new(path, _) returned _ }
-  claim if succeeds and not result.dropped.is_empty() { file_details.copy_new(path, _) returned _ }
+pub data NotCopied { cause: io.Error }
 
+// Fills an empty classroom from the file, which is made if it's missing.
+pub fn ClassFile.open(named: cli.File, edit classroom: Classroom, drops_stale: Bool) -> ClassFile {
+  // The file isn't replaced until it's been copied, and no later save can drop an entry uncopied.
+  claim before ClassFile.save { file_details.copy_new(named.path(), _) returned _ }
+  claim if succeeds and not result.dropped.is_empty() {
+    file_details.copy_new(named.path(), _) returned _
+  }
+
+  path = named.path()
   locked = io.open_to_write(path)
   _ = Timer.sleep(head_start)
   lock(locked, path)
   text = locked.read_all().into_text() else fail locked.error(:not_utf8)
   dropped = class_text.load(edit classroom, text, drops_stale)
   var file = ClassFile { path, locked, text, pupils: classroom.pupils, dropped }
-  if not file.dropped.is_empty() { file.save(classroom) }
+  if not file.dropped.is_empty() {
+    number = copy_beside(path) catch cause { fail NotCopied { cause } }
+    file.copy_name = "{named.text()}.before-drop-{number}"
+    file.save(classroom)
+  }
+
   file
+}
+
+// Copies the file to the first free name, and returns its number. The copy appears whole, outlasts
+// a power cut, and is as private as the file.
+fn copy_beside(path: Path) -> Int {
+  var number = 1
+  loop {
+    beside: Path = "{path}.before-drop-{number}"
+    if io.stat_no_follow(beside) is none {
+      file_details.copy_new(path, beside)
+      return number
+    }
+
+    number += 1
+  }
 }
 
 pub fn ClassFile.keep(edit self, classroom: Classroom) {

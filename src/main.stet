@@ -3,7 +3,7 @@ import cli
 import io
 import system
 import ./catalog { Catalog }
-import ./class_file { ClassFile }
+import ./class_file { ClassFile, NotCopied }
 import ./class_text { Refusal }
 import ./classroom { Classroom }
 import ./command { Command }
@@ -21,7 +21,7 @@ data Options {
   skills: cli.File,
   limit: Limit = 10_000_000,  // the most skill sets to hold, at about 2 bytes each
   class: cli.File?,           // keep the class in this file, from one sitting to the next
-  drop_stale: Bool,           // remove the saved entries that no longer fit the skills
+  drop_stale: Bool,           // copy the class file, and remove the entries that no longer fit
   lesson: cli.AnyText?,       // form the group for this skill first
 } where class is not none or not drop_stale, "--drop-stale needs --class"
 
@@ -48,7 +48,12 @@ fn print(text: Str) { Console.print(text.trim_suffix("\n")) }
 // Goes on until the teacher quits, the input ends or something fails, and returns the exit code.
 fn converse(edit quiz: Quiz, edit kept_in: ClassFile?) -> u8 {
   var input = io.stdin()
-  var reply = quiz.greeting(if kept_in is some(file) { file.dropped } else { [] })
+  var reply = if kept_in is some(file) {
+    quiz.greeting(file.dropped, file.copy_name)
+  } else {
+    quiz.greeting([], none)
+  }
+
   while not quiz.is_over {
     print(if reply.is_empty() { quiz.prompt() } else { reply + quiz.prompt() })
 
@@ -88,9 +93,10 @@ fn main() -> u8 {
 
   var classroom = Classroom.new(curriculum, catalog), kept_in: ClassFile? = none
   if options.class is some(class) {
-    kept_in = ClassFile.open(class.path(), edit classroom, options.drop_stale) catch e {
+    kept_in = ClassFile.open(class, edit classroom, options.drop_stale) catch e {
       return match e {
         Refusal(refusal) => report_error(1, "{class.text()}: {refusal.message()}")
+        NotCopied(failure) => report_class_error("copy", failure.cause)
         io.Error(failure) => report_class_error("open", failure)
       }
     }

@@ -72,11 +72,12 @@ spec fn Quiz.follows(self, before: Quiz, typed: Command) -> Bool {
 
 pub fn Quiz.new(take classroom: Classroom) -> Quiz { Quiz { classroom } }
 
-pub fn Quiz.greeting(self, dropped: [Saved]) -> Text {
+pub fn Quiz.greeting(self, dropped: [Saved], copy_name: Text?) -> Text {
   skill_count = @classroom.curriculum.names.size.with_noun("skill", "skills")
   set_count = @classroom.possibilities.tally().total.with_commas()
   "{skill_count}, and {set_count} possible sets of them. Type ? for help.\n"
     + dropped.map(it => "Dropped for {it.pupil}: {it.kind.name}: {it.skill}\n").join("")
+    + (if copy_name is some(name) { "The class as it was is kept in {name}\n" } else { "" })
     + report.of_roll(@classroom.pupils)
 }
 

@@ -37,3 +37,23 @@ expect_text err 'no such file or folder'
 
 expect_exit 0 "$PROGRAM" --help
 expect_text out usage
+# The copy goes beside a class file outside the working folder too, and is as private. A folder or a
+# dangling link takes a name.
+mkdir -p sitting year/class.before-drop-1
+ln -s ../nowhere year/class.before-drop-2
+printf 'pupil: Ana\r\nno: Halves' | tee original > year/class
+chmod 600 year/class
+cd sitting
+expect_exit 0 "$PROGRAM" ../skills --class ../year/class --drop-stale < /dev/null
+expect_text out 'The class as it was is kept in ../year/class.before-drop-3'
+cd ..
+cmp original year/class.before-drop-3
+ls -l year/class.before-drop-3 > out
+expect_text out '-rw-------'
+
+# This name leaves no room for the copy's.
+long_name=$(printf '%0245d' 0)
+cp original "$long_name"
+expect_exit 2 "$PROGRAM" skills --class "$long_name" --drop-stale < /dev/null
+expect_text err "can't copy the class file"
+cmp original "$long_name"

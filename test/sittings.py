@@ -15,8 +15,8 @@ def write(path, lines):
         file.writelines(line + "\n" for line in lines)
 
 
-def saved_lines():
-    with open("class.txt", encoding="utf-8") as file:
+def saved_lines(path="class.txt"):
+    with open(path, encoding="utf-8") as file:
         return [line for line in file.read().splitlines() if line]
 
 
@@ -70,6 +70,10 @@ def check_saved_class(needs, children):
 
     opened = run("".join(f"{name}\nl\np\n" for name in children), "--drop-stale")
     assert opened.returncode == 0 and saved_lines() == kept, opened.stderr
+    if dropped:
+        dropped.append("The class as it was is kept in class.txt.before-drop-1")
+        assert saved_lines("class.txt.before-drop-1") == lines
+        os.remove("class.txt.before-drop-1")
     assert opened.stdout.split("\nClass: ")[0].splitlines()[1:] == dropped
     rows = re.findall(r"^ *\d+  (\S+) +(.*)$", opened.stdout, re.M)
     rows = [(s, shown if shown in ("known", "?") else "lacking") for s, shown in rows]
