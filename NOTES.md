@@ -31,6 +31,8 @@
 13. A child who already knows the lesson's skill is never in its group.
 14. However the program stops, every entry that `--drop-stale` removes is still in the class file or
     in a whole copy.
+15. `u` deletes no entry that it doesn't name, and still restores exactly the earlier possibilities,
+    also when I reopen the class.
 
 ## Other rules that a user would notice
 - Skills keep the file's order, except that one moves down until it follows its prerequisites. The
@@ -63,14 +65,15 @@
   even if that's a link, and a folder or a dangling link counts as taking a name. It stays if the save
   then fails, so the next try makes another.
 - A save writes the whole file afresh, with each skill spelled as in today's list and a blank line
-  between children. A `Dropped for` line spells the skill as the file did.
+  between children. A `Dropped for` line from `--drop-stale` spells the skill as the file did.
 
 The owner has decided these:
 - Every set is held. A 16-bit word for each, under shared high bits, meets the brief.
 - The limit is ten million sets, unless `--limit` gives another, and a list that's over it is refused.
 - Each child is in one group. Today's lesson has the first, however small. After that the largest
   group is formed first, even if that makes more groups.
-- An entry that's quietly left out stays in the class file.
+- An entry that's quietly left out stays in the class file, for as long as the child's earlier entries
+  show it.
 - A verdict is taken as true until it's taken back or the skill is noted as learned, and nothing is
   asked twice.
 - At the prompt for a name, anything but a command is a name, with no confirming. The next question

@@ -106,7 +106,9 @@ Each child's entries are applied in order, by the skill's name, to today's list,
 reorder skills.
 
 - An entry is quietly left out if the child's earlier entries already show it. `u` passes over it. It
-  stays in the file, in case a later list needs it, until the entry before it is taken back.
+  stays in the file, in case a later list needs it. When `u` takes back an entry before it, it still
+  stays if the child's remaining entries show it. Otherwise it's deleted, with no copy, and gets a line
+  such as `Dropped for Luis: yes: Count`, spelled as in today's list.
 - An entry is stale if its skill isn't listed, or if it's a `yes` or `no` that the earlier entries
   contradict. It's refused like a bad line. If you renamed a skill, rename it in the class file too.
 - With `--drop-stale`, stale entries count for nothing and are removed from the file at once. Each gets

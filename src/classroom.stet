@@ -4,7 +4,6 @@ import ./consistent { lists_consistent }
 import ./curriculum { Curriculum }
 import ./placement { Placement }
 import ./possibilities { Possibilities, Entry, allowed }
-import ./skills { has }
 import ./writing
 
 pub data Pupil {
@@ -19,6 +18,9 @@ pub data Pupil {
 pub data LeftOut { after: Size, entry: Entry }
 
 pub type Restored = recorded | left_out | contradicted
+
+// The left-out entries that were `dropped` had followed the `entry`, and only held because of it.
+pub data TakenBack { entry: Entry, dropped: List<Entry> }
 
 // `possibilities` are those of the pupil at the position `current`. `positions` has each pupil's
 // position under the key of their name.
@@ -150,24 +152,38 @@ pub fn Classroom.restore(edit self, entry: Entry) -> Restored {
     return :recorded
   }
 
+  if not @possibilities.shows(entry) { return :contradicted }
+
   edit pupil = @pupils[@position()]
-  if has(pupil.placement.known, entry.skill) != entry.is_known() { return :contradicted }
   pupil.left_out.push(LeftOut { after: pupil.entries.size, entry })
   :left_out
 }
 
 // Returns none if the current pupil has no entries.
-pub fn Classroom.take_back(edit self) -> Entry? {
+pub fn Classroom.take_back(edit self) -> TakenBack? {
   spec given = old @possibilities.entries
-  claim result == given.last() and changes_entries(old self, self, given[..max(given.size - 1, 0)])
+  claim result?.entry == given.last()
+  claim changes_entries(old self, self, given[..max(given.size - 1, 0)])
   claim if result is none { @pupils == old @pupils }
 
   position = try @current
   entry = try @possibilities.take_back()
+  count = @possibilities.entries.size
+  var kept = List<LeftOut>(), dropped = List<Entry>()
+  for left in @pupils[position].left_out {
+    if left.after <= count {
+      kept.push(left)
+    } else if @possibilities.shows(left.entry) {
+      kept.push(LeftOut { ..left, after: count })
+    } else {
+      dropped.push(left.entry)
+    }
+  }
+
   _ = @pupils[position].entries.pop()
-  @pupils[position].left_out.retain(left => left.after <= @possibilities.entries.size)
+  @pupils[position].left_out = kept
   @pupils[position].placement = Placement.of(@possibilities, @curriculum.prerequisites)
-  entry
+  TakenBack { entry, dropped }
 }
 
 // This is for a name that was mistyped, so the pupil mustn't have any entries to lose.

@@ -153,6 +153,15 @@ pub spec fn imbalance(sets: [SkillSet], skill: Skill) -> Int {
   (2 * count_having(sets, skill) - sets.size).abs()
 }
 
+// The entries so far already say what this one does.
+pub fn Possibilities.shows(self, entry: Entry) -> Bool {
+  claim result == every set in @remaining() { entry.allows(set) }
+
+  proof counts_decide(@remaining())
+  tally = @tally()
+  tally.having[entry.skill] == if entry.is_known() { tally.total } else { 0 }
+}
+
 // A verdict is on an open skill, so it always rules something out, and never everything. A skill
 // can be learned if it's listed, and isn't known yet.
 pub fn Possibilities.can_record(self, entry: Entry) -> Bool {

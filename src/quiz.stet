@@ -76,9 +76,13 @@ pub fn Quiz.greeting(self, dropped: [Saved], copy_name: Text?) -> Text {
   skill_count = @classroom.curriculum.names.size.with_noun("skill", "skills")
   set_count = @classroom.possibilities.tally().total.with_commas()
   "{skill_count}, and {set_count} possible sets of them. Type ? for help.\n"
-    + dropped.map(it => "Dropped for {it.pupil}: {it.kind.name}: {it.skill}\n").join("")
+    + dropped.map(it => dropped_line(it.pupil, it.kind, it.skill)).join("")
     + (if copy_name is some(name) { "The class as it was is kept in {name}\n" } else { "" })
     + report.of_roll(@classroom.pupils)
+}
+
+fn dropped_line(pupil: Str, kind: Kind, skill: Str) -> Text {
+  "Dropped for {pupil}: {kind.name}: {skill}\n"
 }
 
 pub fn Quiz.prompt(self) -> Text {
@@ -209,14 +213,16 @@ fn Quiz.undo(edit self) -> Text {
   if @classroom.current is none { return "There's nothing to take back.\n" }
 
   name = copy @pupil_name()
-  entry = @classroom.take_back() else {
+  taken = @classroom.take_back() else {
     @classroom.remove_current_pupil()
     @question = none
     return "{name} had no verdicts, so the name is taken back.\n"
   }
 
   @question = @classroom.possibilities.question()
-  "Taken back: {@in_words(entry)}.\n" + @result_if_any()
+  "Taken back: {@in_words(taken.entry)}.\n"
+    + taken.dropped.map(it => dropped_line(name, it.kind, @skill_name(it.skill))).join("")
+    + @result_if_any()
 }
 
 fn Quiz.pause(edit self) -> Text {
