@@ -360,6 +360,19 @@ test "u keeps the left-out entries that still hold, and names the others" with s
   })
 }
 
+test "a yes that's contradicted is refused with the advice to make it learned" with scenarios {
+  with_tool(() => {
+    scenarios.write_file("skills.txt", "Count\nShapes: Count\n")
+    scenarios.write_file("class.txt", "pupil: Luis\nno: Count\nlearned: Count\nyes: Shapes\n")
+    expect sit("q\n") == CommandResult {
+      exit_code: 1,
+      stderr: "knows: class.txt: line 4: earlier entries contradict \"yes: Shapes\". "
+        + "If the pupil has since learned it, change \"yes\" to \"learned\". "
+        + "To drop such entries, add --drop-stale.\n",
+    }
+  })
+}
+
 test "--drop-stale excuses no bad line, and needs --class" with scenarios {
   class = "pupil: Ana\nyes: Fractions\n\npupil: Luis\nno: Add\npupil: ANA\nmaybe: Add\n"
   with_tool(() => {
