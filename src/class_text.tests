@@ -177,3 +177,28 @@ test "an entry is called stale only if another list could have its skill" {
 
   panic("it was accepted")
 }
+
+const learned_advice = "If the pupil has since learned it, change \"yes\" to \"learned\"."
+
+test "the advice keeps every yes on a listed skill, and is never given for another entry" {
+  var text = "pupil: Ana\n"
+  for _ in 0..3 {
+    (kind, skill) = (each(Kind.all), each(Named.count, Named.add, Named.shapes))
+    var line = "{kind.name}: {skill.written}\n"
+    is_listed_yes = kind is :yes and skill is not :shapes
+    _ = loaded(text + line) catch Refusal(refusal) {
+      expect refusal.message().contains(learned_advice) == is_listed_yes
+      expect refusal.message().contains("--drop-stale")
+      expect text_of(loaded(text + line, drops_stale: true)) == text
+      if not is_listed_yes { continue }
+      line = line.replace("yes", "learned")
+    }
+
+    text.add(line)
+    if is_listed_yes {
+      classroom = loaded(text)
+      expect classroom.curriculum.names_of(classroom.pupils[0].placement.known)
+        .contains(skill.written)
+    }
+  }
+}
