@@ -111,6 +111,7 @@ reorder skills.
   such as `Dropped for Luis: yes: Count`, spelled as in today's list.
 - An entry is stale if its skill isn't listed, or if it's a `yes` or `no` that the earlier entries
   contradict. It's refused like a bad line. If you renamed a skill, rename it in the class file too.
+  If a `yes` is contradicted and the child has since learned the skill, change it to `learned`.
 - With `--drop-stale`, stale entries count for nothing and are removed from the file at once. Each gets
   a line such as `Dropped for Luis: no: Subtract`. Bad lines are still refused.
 - Before it removes anything, `--drop-stale` keeps an exact copy of the file as `FILE.before-drop-N`,

@@ -38,13 +38,13 @@ pub fn Refusal.message(self) -> Text {
     :contradicted(saved) => "earlier entries contradict \"{saved.kind.name}: {saved.skill}\""
   }
 
-  advice = if @problem.stale_entry() is none {
-    ""
-  } else {
-    ". To drop such entries, add --drop-stale."
+  var message = "line {@line}: {problem}"
+  if @problem is :contradicted(saved) and saved.kind is :yes {
+    message.add(". If the pupil has since learned it, change \"yes\" to \"learned\"")
   }
 
-  "line {@line}: {problem}{advice}"
+  if @problem.stale_entry() is not none { message.add(". To drop such entries, add --drop-stale.") }
+  message
 }
 
 // Fills an empty classroom, and leaves nobody called up. Returns the entries that it dropped.
