@@ -43,7 +43,10 @@
   even one on an earlier line. A semicolon or `：` counts anywhere in the line, so `Count;` is refused.
 - Names of skills and of children match whatever their case or spacing. Accents count.
 - Invisible characters, such as a byte-order mark or a zero-width space, don't count in a name, a
-  command, a comment or a blank line. A name is still shown with them.
+  command, a comment or a blank line. A name is still shown with them, except for the direction marks
+  (U+061C, U+200E, U+200F, U+202A to U+202E, U+2066 to U+2069). Those are removed from the list, typed
+  lines, the class file and the lesson's name as they're read, so they're neither shown nor saved. A
+  class file keeps any that it has until its next save, and an exact copy keeps them too.
 - A command, such as `y` or `list`, can't be a child's name. Each letter can be typed as its whole word.
 - A child's name can have a comma. The groups then show it in quotes, as in `"Quispe, Ana", Rosa`,
   and so too a name that begins with a quote.

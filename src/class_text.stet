@@ -53,7 +53,7 @@ pub fn load(edit classroom: Classroom, text: Str, drops_stale: Bool) -> List<Sav
   claim if succeeds and not drops_stale { result.is_empty() }
 
   var dropped = List<Saved>()
-  for index, content in writing.lines(text) {
+  for index, content in writing.lines(writing.without_direction_marks(text)) {
     load_line(edit classroom, content) catch problem {
       if drops_stale and problem.stale_entry() is some(saved) {
         dropped.push(saved)

@@ -34,7 +34,7 @@ pub fn Command.parse(line: [u8]) -> Command {
   // Nearly every line is one of these.
   if line is ['y'] | ['n'] { return :verdict(line[0] == 'y') }
 
-  text = line.utf8() else return :unreadable
+  text = writing.without_direction_marks(line.utf8() else return :unreadable)
   if writing.lines(unicode.trim(text)).size > 1 { return :unreadable }
 
   typed = writing.tidy(text)

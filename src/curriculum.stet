@@ -39,7 +39,7 @@ pub fn Mistake.message(self) -> Text {
 type Entry { line: Int, name: Text, key: Text, needs: List<Text> }
 
 pub fn Curriculum.parse(text: Str) -> Curriculum {
-  entries = read_entries(text)
+  entries = read_entries(writing.without_direction_marks(text))
   needs = entries.map(entry => entry.needs.map(name => position_of(entries, name, entry.line)))
   order = teaching_order(entries, needs)
   names = order.map(position => entries[position].name)

@@ -10,6 +10,7 @@ import ./command { Command }
 import ./curriculum { Curriculum }
 import ./quiz { Quiz }
 import ./skills { Skill }
+import ./writing
 
 const lost_output: u8 = 101
 
@@ -84,7 +85,8 @@ fn main() -> u8 {
   }
 
   var lesson: Skill? = none
-  if options.lesson?.text() is some(name) {
+  if options.lesson?.text() is some(typed) {
+    name = writing.without_direction_marks(typed)
     lesson = curriculum.find(name)
     if lesson is none {
       return report_error(2, "--lesson: \"{name}\" isn't in the list of skills")

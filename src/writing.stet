@@ -1,6 +1,13 @@
 // Reads text as the person who wrote it sees it, for both the list of skills and the typed lines.
 import unicode
 
+// Pasted text can have these. They could reorder what's printed after them, so unlike the other
+// invisible characters they're removed, and before anything else is read.
+pub fn without_direction_marks(text: Str) -> Text {
+  if text.is_ascii() { return text }
+  Text.from_chars(text.char_list().filter(c => not is_direction_mark(c)))
+}
+
 // Splits at every kind of line break. `Str.lines` knows only LF and CR LF, and the others would
 // pass for spaces.
 pub fn lines(text: Str) -> List<Str> {
@@ -23,4 +30,8 @@ pub fn name_key(name: Str) -> Text { unicode.name_key(visible(name)) }
 
 fn is_line_break(c: Char) -> Bool {
   c is '\r' | '\u{b}' | '\u{c}' | '\u{85}' | '\u{2028}' | '\u{2029}'
+}
+
+fn is_direction_mark(c: Char) -> Bool {
+  c is '\u{61c}' | '\u{200e}' | '\u{200f}' | '\u{202a}'..='\u{202e}' | '\u{2066}'..='\u{2069}'
 }
