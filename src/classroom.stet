@@ -3,7 +3,8 @@ import ./catalog { Catalog }
 import ./consistent { lists_consistent }
 import ./curriculum { Curriculum }
 import ./placement { Placement }
-import ./possibilities { Possibilities, Entry, allowed }
+import ./possibilities { Possibilities, Entry, allowed, is_shown }
+import ./skills { SkillSet }
 import ./writing
 
 pub data Pupil {
@@ -43,6 +44,14 @@ pub type Classroom {
       allowed(@possibilities.all(), pupil.entries),
       @curriculum.prerequisites,
     )
+  }
+  // A left-out entry is shown by the entries that it's saved after, so it's left out again when the
+  // class is reopened.
+  claim every pupil in @pupils {
+    every left in pupil.left_out {
+      left.after <= pupil.entries.size
+        and is_shown(allowed(@possibilities.all(), pupil.entries[..left.after]), left.entry)
+    }
   }
   // Each name leads to its own pupil, so no two have the same name.
   claim every at, pupil in @pupils { @positions.get(writing.name_key(pupil.name)) == at }
@@ -159,12 +168,27 @@ pub fn Classroom.restore(edit self, entry: Entry) -> Restored {
   :left_out
 }
 
+// A left-out entry outlasts the last of `count` entries if it came before that one, or if the
+// `sets` that are left without it still show it.
+spec fn stays(left: LeftOut, count: Int, sets: [SkillSet]) -> Bool {
+  left.after < count or is_shown(sets, left.entry)
+}
+
+spec fn entries_of(left_out: [LeftOut]) -> List<Entry> { left_out.map(left => left.entry) }
+
 // Returns none if the current pupil has no entries.
 pub fn Classroom.take_back(edit self) -> TakenBack? {
   spec given = old @possibilities.entries
   claim result?.entry == given.last()
   claim changes_entries(old self, self, given[..max(given.size - 1, 0)])
   claim if result is none { @pupils == old @pupils }
+  claim if result is some(taken) and @current is some(at) {
+    before = (old @pupils)[at].left_out
+    sets = @possibilities.remaining()
+    taken.dropped == entries_of(before.filter(left => not stays(left, given.size, sets)))
+      and entries_of(@pupils[at].left_out)
+        == entries_of(before.filter(left => stays(left, given.size, sets)))
+  }
 
   position = try @current
   entry = try @possibilities.take_back()

@@ -97,6 +97,10 @@ pub spec fn is_lacking(sets: [SkillSet], skill: Skill) -> Bool {
   every set in sets { not has(set, skill) }
 }
 
+pub spec fn is_shown(sets: [SkillSet], entry: Entry) -> Bool {
+  every set in sets { entry.allows(set) }
+}
+
 // Every set, whether or not it's been ruled out.
 pub spec fn Possibilities.all(self) -> List<SkillSet> { @catalog.sets() }
 
@@ -155,7 +159,7 @@ pub spec fn imbalance(sets: [SkillSet], skill: Skill) -> Int {
 
 // The entries so far already say what this one does.
 pub fn Possibilities.shows(self, entry: Entry) -> Bool {
-  claim result == every set in @remaining() { entry.allows(set) }
+  claim result == is_shown(@remaining(), entry)
 
   proof counts_decide(@remaining())
   tally = @tally()
