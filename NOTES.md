@@ -1,10 +1,7 @@
 # Notes
 
 ## Open questions
-- **Should today's lesson take a child who isn't ready for it?** The ticket forms its group "from the
-  children who haven't learned that skill yet", but rule 6 says that everyone in a group is ready for
-  its skill. Rule 6 is kept. So a child who lacks the skill, and has a prerequisite of it that's lacking
-  or unsettled, is grouped with the others. If that leaves nobody, the lesson has no group.
+None.
 
 ## Rules that must always hold
 1. Every set of skills that respects the prerequisites is considered, once, and no other set is. If
@@ -75,6 +72,7 @@ The owner has decided these:
 - The limit is ten million sets, unless `--limit` gives another, and a list that's over it is refused.
 - Each child is in one group. Today's lesson has the first, however small. After that the largest
   group is formed first, even if that makes more groups.
+- Rule 6 holds for today's lesson too, so it takes only the children who are ready for it.
 - An entry that's quietly left out stays in the class file, for as long as the child's earlier entries
   show it.
 - A verdict is taken as true until it's taken back or the skill is noted as learned, and nothing is

@@ -29,6 +29,9 @@ prerequisites is written as `Count; by ones:`.
 
 No other mark is guessed at. `Multiply - Add` is one skill's name, with no prerequisites and no warning.
 
+Pasted text can have invisible direction marks, such as U+200E. They're removed from the list, typed
+lines, the class file and the lesson's name as they're read.
+
 ## The quiz
 
 Type a child's name, test the skill that's suggested, and give your verdict. With the list above:
@@ -118,6 +121,14 @@ reorder skills.
   with the first N from 1 that isn't taken, and tells you that name. If the copy can't be made, the
   class file is left as it is.
 
+## What to watch for
+
+- `learned` goes by today's list. A new prerequisite of that skill becomes known, and removing the skill
+  can undo what was learned with it.
+- A change that "can't be saved" may be in the file after all, so look before you type it again.
+- A class file that's cut short, or has a line run on to a child's name, may open with no warning.
+- A missing space, or another kind of apostrophe, makes a different name.
+
 ## The limit
 
 A list with more than ten million sets is refused, which happens when many skills have no
@@ -164,8 +175,10 @@ the longer arguments are in src/proofs/.
   it, so never when it's known or unsettled. Each child's result always follows from that child's
   entries as they stand.
 - **Taking back.** Of the entries that count under today's list, `u` drops the latest and no other.
-  That restores exactly the earlier sets and counts. It also silently deletes any left-out entries that
-  follow that one in the class file. That part is only tested.
+  That restores exactly the earlier sets and counts. It deletes just those left-out entries that
+  followed that one and that the remaining entries don't show, and keeps the others in their order.
+  Every left-out entry that's kept is shown by the entries before it. That the reply names each one
+  that's deleted, and that the class reopens the same, are only tested.
 - **The class.** No command changes or removes any child but the one who was called up. A name leads
   to its own child, even after another is removed, and that child carries on from just their own
   entries. `y`, `n` and `+` record that entry on the skill that was asked about or chosen, and a command
@@ -173,6 +186,9 @@ the longer arguments are in src/proofs/.
 - **A saved entry.** An entry for a listed skill is left out exactly when the child's earlier entries
   already show it, and is stale exactly when it's a `yes` or `no` that they contradict. Otherwise it
   counts, and changes no other child. Reading and saving the file are only tested.
+- **The copy.** If any entries are dropped as the class is opened, the class file isn't replaced, and
+  the quiz doesn't start, until a call that copies it to a new file has succeeded. The copy's name, and
+  that it's whole and outlasts a power cut, are only tested.
 - **The groups.** Everyone in a group is ready for its skill, and each child who is ready for something
   is in exactly one group, once. No skill has two groups. If anyone is ready for today's lesson, the
   first group is for that, and has all of them. Each other group is the largest that could be made of
@@ -194,15 +210,17 @@ The program stops with an error, and no report, if one of these checks fails. No
 ## What's only tested
 
 - Reading the names and prerequisites from the file, refusing a line with another mark in place of its
-  colon, reading a typed line as a command, and which spellings count as the same name.
+  colon, reading a typed line as a command, removing direction marks, and which spellings count as the
+  same name.
 - The printed text: the wording of a question and the names in it, the replies, the report and its
   "Knows up to", and that the report gives the right children to the grouping and names them rightly.
 - `--lesson`: that the skill you name is the one that's given to the grouping, and that the questions,
   each child's result and the class file are the same with it or without.
-- The class file: that each line goes to its own child and skill, that a class reads back exactly, that
-  left-out entries stay until `u` deletes them, that `--drop-stale` drops only stale ones, and that each
-  change is saved before its reply. Kills, power cuts, a failing disk and a second run are simulated,
-  and the built program is really killed as it saves.
+- The class file: that each line goes to its own child and skill, that an entry which has run on to the
+  next line is refused, the advice in a refusal, that a class reads back exactly, that left-out entries
+  are saved, that `--drop-stale` drops only stale ones, and that each change is saved before its reply.
+  Kills, power cuts, a failing disk and a second run are simulated, and the built program is really
+  killed as it saves.
 - The options and exit codes, that the sets are in ascending order, and that nothing crashes or hangs.
 
 Whole quizzes on up to forty skills are compared with a plain model, on every question and the whole
