@@ -161,7 +161,6 @@ pub spec fn imbalance(sets: [SkillSet], skill: Skill) -> Int {
 pub fn Possibilities.shows(self, entry: Entry) -> Bool {
   claim result == is_shown(@remaining(), entry)
 
-  proof counts_decide(@remaining())
   tally = @tally()
   tally.having[entry.skill] == if entry.is_known() { tally.total } else { 0 }
 }
