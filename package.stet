@@ -4,6 +4,6 @@ stet 55 sha384:26ddffcae810c9e652173bd82c143449b901fbec22662ef3d37be99e9c436ea6b
 limits src/main.stet
   may read args
   // The copies that --drop-stale makes are beside the class file, which can be in any folder, and
-  // no list of places can say that. So just one module may write.
-  may edit anything
+  // no shorter list can say that. So just one module may write. Unlike `anything`, / has no devices.
+  may edit $--class, /
   only src/class_file may use files except files.read
