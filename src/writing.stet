@@ -4,7 +4,7 @@ import unicode
 // Pasted text can have these. They could reorder what's printed after them, so unlike the other
 // invisible characters they're removed, and before anything else is read.
 pub fn without_direction_marks(text: Str) -> Text {
-  if text.is_ascii() { return text }
+  if not text.chars.any(is_direction_mark) { return text }
   Text.from_chars(text.char_list().filter(c => not is_direction_mark(c)))
 }
 
