@@ -78,6 +78,35 @@ def check_saved_class(needs, children):
     rows = re.findall(r"^ *\d+  (\S+) +(.*)$", opened.stdout, re.M)
     rows = [(s, shown if shown in ("known", "?") else "lacking") for s, shown in rows]
     assert [dict(rows[at:at + len(needs)]) for at in range(0, len(rows), len(needs))] == expected
+    check_taking_back(needs, children)
+
+
+def shows(needs, entries, entry):
+    known, lacking, _ = apply(needs, entries)
+    return entry[1] in (lacking if entry[0] == "no" else known)
+
+
+def check_taking_back(needs, children):
+    """Takes back one entry of each child in the class that was just opened."""
+    typed, kept, dropped = "", [], []
+    for name, entries in children.items():
+        stale = apply(needs, entries)[2]
+        entries = [entry for at, entry in enumerate(entries) if at not in stale]
+        if entries:
+            typed += f"{name}\nu\np\n"
+            last = max(at for at, entry in enumerate(entries) if not shows(needs, entries[:at], entry))
+            entries, later = entries[:last], entries[last + 1:]
+            for kind, skill in later:
+                if shows(needs, entries, (kind, skill)):
+                    entries.append((kind, skill))
+                else:
+                    dropped.append(f"Dropped for {name}: {kind}: {skill}")
+        kept += [f"pupil: {name}"] + [f"{kind}: {skill}" for kind, skill in entries]
+
+    undone = run(typed)
+    assert undone.returncode == 0 and saved_lines() == kept, undone.stderr
+    assert re.findall("^Dropped.*", undone.stdout, re.M) == dropped
+    assert not os.path.exists("class.txt.before-drop-1")
 
 
 def any_entries(skills, count):
