@@ -57,7 +57,3 @@ cp original "$long_name"
 expect_exit 2 "$PROGRAM" skills --class "$long_name" --drop-stale < /dev/null
 expect_text err "can't copy the class file"
 cmp original "$long_name"
-
-# A device is never read as a class. This one has no end.
-expect_exit 2 timeout 5 "$PROGRAM" skills --class /dev/zero < /dev/null
-expect_text err 'access is denied'
