@@ -94,7 +94,9 @@ def check_taking_back(needs, children):
         entries = [entry for at, entry in enumerate(entries) if at not in stale]
         if entries:
             typed += f"{name}\nu\np\n"
-            last = max(at for at, entry in enumerate(entries) if not shows(needs, entries[:at], entry))
+            last = len(entries) - 1
+            while shows(needs, entries[:last], entries[last]):
+                last -= 1
             entries, later = entries[:last], entries[last + 1:]
             for kind, skill in later:
                 if shows(needs, entries, (kind, skill)):
