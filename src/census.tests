@@ -10,16 +10,10 @@ test "it counts the different ways that the plain list has of settling a part" (
   expect census.count(implications.all & part) == Set.of(sets.map(set => set & part)).size
 }
 
-fn count_all(prerequisites: [SkillSet]) -> Int {
-  implications = Implications.of(prerequisites)
-  var census = Census.new(implications)
-  census.count(implications.all)
-}
-
 test "it counts far more sets than could be listed" {
-  expect count_all(List.filled(40, u64(0))) == 1 << 40
+  expect samples.count_sets(List.filled(40, u64(0))) == 1 << 40
 
   // Each of the last twenty skills needs two neighbors among the first, so it's a Fibonacci number.
   zigzag = List.filled_by(40, n => if n < 20 { 0 } else { (u64(0b11) << (n - 20)) & 0xf_ffff })
-  expect count_all(zigzag) == 267_914_296
+  expect samples.count_sets(zigzag) == 267_914_296
 }

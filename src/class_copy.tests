@@ -1,16 +1,10 @@
 // These tests run the real main with --drop-stale, and look at the copy that it keeps.
 import server/scenarios { CommandResult, read_file, run_command, write_file }
-import ./main as knows
+import ./helpers { sums, with_class, with_tool }
 
-const sums = "Count\nAdd: Count\nSubtract: Count\nMultiply: Add\nDivide: Multiply, Subtract\n"
 const reading = "Letters\nWords: Letters\n"
 const sums_class = "pupil: Luis\nno: Subtract\nyes: add\nno: Multiply\n\npupil: Ana\nyes: Divide\n"
-const with_wrong_list = "reading.txt --class class.txt --drop-stale"
-
-fn with_tool(scene: fn()) {
-  files = [("skills.txt", sums.bytes), ("reading.txt", reading.bytes)]
-  scenarios.run(knows.main, autostart: false, files: files, scene)
-}
+const dropping_stale = "{with_class} --drop-stale"
 
 test "a class that's opened with the wrong list can be had back from its copy" with scenarios {
   dropping = """
@@ -58,11 +52,13 @@ test "a class that's opened with the wrong list can be had back from its copy" w
 
     """
 
-  with_tool(() => {
+  with_tool(reading, () => {
     write_file("class.txt", sums_class)
     write_file("class.txt.before-drop-1", "pupil: Rosa\n")
     write_file("class.txt.before-drop-3", "pupil: Inti\n")
-    expect run_command(with_wrong_list, input: "Luis\ny\nq\n") == CommandResult { stdout: dropping }
+    expect run_command(dropping_stale, input: "Luis\ny\nq\n") == CommandResult { stdout: dropping }
+
+    write_file("skills.txt", sums)
     expect run_command("skills.txt --class class.txt.before-drop-2 --drop-stale", input: "q\n")
       == CommandResult { stdout: from_the_copy }
     expect List.filled_by(4, at => read_file("class.txt.before-drop-{at + 1}"))
@@ -71,9 +67,9 @@ test "a class that's opened with the wrong list can be had back from its copy" w
 }
 
 test "however it stops, what it drops is in the class file or in a whole copy" with scenarios {
-  with_tool(() => {
+  with_tool(reading, () => {
     write_file("class.txt", sums_class)
-    ran = simulate(() => run_command(with_wrong_list))
+    ran = simulate(() => run_command(dropping_stale))
     scenarios.power_loss()
 
     (class, kept) = (read_file("class.txt"), read_file("class.txt.before-drop-1"))
@@ -127,10 +123,10 @@ test "a run that drops something makes one exact copy, and no other run makes an
 }
 
 test "if the copy can't be made, the class file is left as it is" with scenarios {
-  with_tool(() => {
+  with_tool(reading, () => {
     write_file("class.txt", sums_class)
     scenarios.main_host().edit_disk(disk => { disk.free_bytes = sums_class.size - 1 })
-    ran = run_command(with_wrong_list, input: "Rosa\n")
+    ran = run_command(dropping_stale, input: "Rosa\n")
     expect ran.exit_code == 2 and ran.stdout == ""
     expect ran.stderr.starts_with("knows: can't copy the class file: ")
     expect read_file("class.txt") == sums_class and read_file("class.txt.before-drop-1") is none

@@ -1,19 +1,8 @@
 // These tests run the real main with --class, on a simulated machine.
 import sim
 import tasks
-import server/scenarios {
-  HostProcess, CommandResult, becomes_true, read_file, run_command, start_command,
-}
-import ./main as knows
-
-const sums = "Count\nAdd: Count\nSubtract: Count\nMultiply: Add\nDivide: Multiply, Subtract\n"
-const with_class = "skills.txt --class class.txt"
-
-fn with_tool(scene: fn()) {
-  scenarios.run(knows.main, autostart: false, files: [("skills.txt", sums.bytes)], scene)
-}
-
-fn sit(input: Str) -> CommandResult { run_command(with_class, input: input) }
+import server/scenarios { CommandResult, becomes_true, read_file, run_command, start_command }
+import ./helpers { sit, start_sitting, with_class, with_tool }
 
 test "a class carries on over three sittings" with scenarios {
   first = """
@@ -470,14 +459,6 @@ test "a file that can't be read is never taken for an empty class" with scenario
     expect ran.exit_code == 2 and ran.stdout == "" and ran.stderr.contains("UTF-8")
     expect scenarios.read_file_bytes("class.txt") == concat(["pupil: Mar", [0xed], "a\n"])
   })
-}
-
-// Starts a sitting, and waits until it has taken in these lines.
-fn start_sitting(input: Str) -> HostProcess {
-  process = start_command(with_class)
-  process.type_text(input)
-  scenarios.wait(1s)
-  process
 }
 
 const in_use = CommandResult {

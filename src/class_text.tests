@@ -1,16 +1,5 @@
-import ./catalog { Catalog }
+import ./helpers { loaded, text_of }
 import ./quiz { Quiz }
-
-const sums = "Count\nAdd: Count\nSubtract: Count\nMultiply: Add\nDivide: Multiply, Subtract"
-
-fn loaded(text: Str, list: Str = sums, drops_stale: Bool = false) -> Classroom {
-  curriculum = Curriculum.parse(list)
-  var classroom = Classroom.new(curriculum, Catalog.of(curriculum.prerequisites, 100))
-  _ = load(edit classroom, text, drops_stale)
-  classroom
-}
-
-fn text_of(classroom: Classroom) -> Text { of_class(classroom.curriculum, classroom.pupils) }
 
 test "a class is written as it was read" {
   text = "pupil: Luis\nno: Subtract\nyes: Add\nlearned: Subtract\n\npupil: Quispe, Ana: 2\n"
@@ -144,7 +133,7 @@ test "whichever entries run on to the next line, no child is lost or gets anothe
     })
   }
 
-  var classroom = loaded("")
+  var classroom = loaded()
   dropped = load(edit classroom, text, true) catch Refusal(refusal) {
     expect refusal.line == first_joined and not refusal.message().contains("--drop-stale")
     return

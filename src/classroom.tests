@@ -1,7 +1,6 @@
-fn empty_classroom() -> Classroom {
-  curriculum = Curriculum.parse("a\nb: a\nc: a\nd: b, c\ne")
-  Classroom.new(curriculum, Catalog.of(curriculum.prerequisites, 100))
-}
+import ./helpers { loaded }
+
+const diamond = "a\nb: a\nc: a\nd: b, c\ne"
 
 type Child = ana | luis | killa
 type Step = call_up(Child) | answer(Bool) | learn(u8) | take_back
@@ -23,11 +22,11 @@ fn Classroom.take_step(edit self, step: Step) {
 }
 
 test "each pupil fares just as they would in a class of their own" (steps: List<Step>) {
-  var together = empty_classroom(), alone = Map<Child, Classroom>(), current = Child.ana
+  var together = loaded(list: diamond), alone = Map<Child, Classroom>(), current = Child.ana
   for step in [Step.call_up(:ana)] + steps {
     together.take_step(step)
     if step is :call_up(child) { current = child }
-    edit own = alone.get_or_insert_by(current, () => empty_classroom())
+    edit own = alone.get_or_insert_by(current, () => loaded(list: diamond))
     if own.pupils.is_empty() or step is not :call_up(_) { own.take_step(step) }
 
     expect together.possibilities.tally() == own.possibilities.tally()
@@ -36,14 +35,14 @@ test "each pupil fares just as they would in a class of their own" (steps: List<
 }
 
 test "a name is the same in any case, and keeps its first spelling" {
-  var classroom = empty_classroom()
+  var classroom = loaded(list: diamond)
   classroom.call_up("María")
   classroom.call_up("MARÍA")
   expect classroom.pupils.map(pupil => pupil.name) == ["María"]
 }
 
 test "a mistyped name can be removed" {
-  var classroom = empty_classroom()
+  var classroom = loaded(list: diamond)
   classroom.call_up("Anna")
   classroom.call_up("Ana")
   classroom.answer(true)

@@ -3,7 +3,7 @@ import unicode
 import server/scenarios { CommandResult, read_file, run_command, write_file }
 import ./command { Command }
 import ./curriculum { Curriculum }
-import ./main as knows
+import ./helpers { with_class, with_tool }
 
 test "direction marks are neither refused, shown nor saved" with scenarios {
   expected = """
@@ -37,14 +37,11 @@ test "direction marks are neither refused, shown nor saved" with scenarios {
 
     """
 
-  scenarios.run(knows.main, autostart: false, () => {
-    write_file(
-      "skills.txt",
-      "\u{200f}# First term\nCount\u{200e}\n\u{2067}Add\u{2069}: Count\n\u{200e}\n",
-    )
+  list = "\u{200f}# First term\nCount\u{200e}\n\u{2067}Add\u{2069}: Count\n\u{200e}\n"
+  with_tool(list, () => {
     write_file("class.txt", "pupil: Ana\u{200f}\nyes: \u{61c}Count\n")
     ran = run_command(
-      "skills.txt --class class.txt --lesson Count\u{200f}",
+      "{with_class} --lesson Count\u{200f}",
       input: "\u{202a}Ana\u{202c}\nn\u{200e}\nLu\u{200f}is\nn\nq\n",
     )
 
@@ -75,15 +72,14 @@ test "wherever they are, a sitting goes just as it would without them" with scen
   )
 
   mark = each(marks.char_list())
-  scenarios.run(knows.main, autostart: false, () => {
-    write_file("skills.txt", sitting.list)
+  with_tool(sitting.list, () => {
     write_file("class.txt", sitting.class)
-    plain = run_command("skills.txt --class class.txt --lesson '{sitting.lesson}'", input: typed)
+    plain = run_command("{with_class} --lesson '{sitting.lesson}'", input: typed)
     saved = read_file("class.txt")
 
     write_file("skills.txt", marked(sitting.list, mark))
     write_file("class.txt", marked(sitting.class, mark))
-    command = "skills.txt --class class.txt --lesson '{marked(sitting.lesson, mark)}'"
+    command = "{with_class} --lesson '{marked(sitting.lesson, mark)}'"
     expect run_command(command, input: marked(typed, mark)) == plain
     expect read_file("class.txt")
       == if plain.exit_code == 0 { saved } else { marked(sitting.class, mark) }

@@ -1,14 +1,7 @@
 // These tests run the real main with --lesson, on a simulated machine.
 import server/scenarios { CommandResult, read_file, run_command, start_command, write_file }
-import ./main as knows
+import ./helpers { with_class, with_tool }
 import ./model { Step }
-
-const sums = "Count\nAdd: Count\nSubtract: Count\nMultiply: Add\nDivide: Multiply, Subtract\n"
-const with_class = "skills.txt --class class.txt"
-
-fn with_tool(scene: fn()) {
-  scenarios.run(knows.main, autostart: false, files: [("skills.txt", sums.bytes)], scene)
-}
 
 test "the lesson's group is first, as the children stand at the end, and isn't saved"
     with scenarios {

@@ -1,23 +1,10 @@
 // These tests run the real main on a simulated machine.
 import sim
-import server/scenarios { CommandResult, becomes_true, run_command, start_command }
+import server/scenarios { CommandResult, becomes_true, run_command, start_command, write_file }
+import ./helpers { run_on, sums, with_tool }
 import ./model { Child, Model, Step }
 import ./samples
 import ./skills
-
-const files = [
-  ("sums", "Count\nAdd: Count\nSubtract: Count\nMultiply: Add\nDivide: Multiply, Subtract\n"),
-  ("circle", "Add: Count\nCount: Add\n"),
-]
-
-fn with_tool(scene: fn()) {
-  scenarios.run(
-    main,
-    autostart: false,
-    files: files.map(((name, text)) => (name, text.bytes)),
-    scene,
-  )
-}
 
 test "a whole quiz, which ends with q or with the input" with scenarios {
   input = "Ana\ny\nn\nu\ny\nn\nLuis\nn\ny\nn\n" + each("", "q\nRosa\n")
@@ -59,9 +46,7 @@ test "a whole quiz, which ends with q or with the input" with scenarios {
 
     """
 
-  with_tool(() => {
-    expect run_command("sums", input: input) == CommandResult { stdout: expected }
-  })
+  expect run_on(sums, input) == CommandResult { stdout: expected }
 }
 
 test "a skill can be noted as learned, even after the result or a pause" with scenarios {
@@ -144,14 +129,12 @@ test "a skill can be noted as learned, even after the result or a pause" with sc
 
     """
 
-  with_tool(() => {
-    expect run_command("sums", input: input) == CommandResult { stdout: expected }
-  })
+  expect run_on(sums, input) == CommandResult { stdout: expected }
 }
 
 test "each question is shown before its answer is awaited" with scenarios {
   with_tool(() => {
-    process = start_command("sums")
+    process = start_command("skills.txt")
     process.type_text("Ana\n")
     expect becomes_true(1s, () => process.stdout().contains("Does Ana know"))
     process.close_input()
@@ -161,24 +144,15 @@ test "each question is shown before its answer is awaited" with scenarios {
 }
 
 test "a list that can't be used is refused" with scenarios {
-  with_tool(() => {
-    expect run_command("circle") == CommandResult {
+  with_tool("Add: Count\nCount: Add\n", () => {
+    expect run_command("skills.txt") == CommandResult {
       exit_code: 1,
-      stderr: "knows: circle: the prerequisites go in a circle: Add needs Count needs Add\n",
+      stderr: "knows: skills.txt: the prerequisites go in a circle: Add needs Count needs Add\n",
     }
 
     expect run_command("x")
       == CommandResult { exit_code: 2, stderr: "knows: \"x\": no such file or folder\n" }
   })
-}
-
-fn run_on(list: Str, input: Str) -> CommandResult {
-  var ran = CommandResult {}
-  scenarios.run(main, autostart: false, files: [("skills.txt", list.bytes)], () => {
-    ran = run_command("skills.txt", input: input)
-  })
-
-  ran
 }
 
 test "a line with another mark in place of its colon is refused" with scenarios {
@@ -278,14 +252,14 @@ test "a dash isn't taken for a colon" with scenarios {
 
 test "the limit is exact, and a list that's over it is refused" with scenarios {
   with_tool(() => {
-    expect run_command("sums --limit 8").exit_code == 0
-    expect run_command("sums --limit 7") == CommandResult {
+    expect run_command("skills.txt --limit 8").exit_code == 0
+    expect run_command("skills.txt --limit 7") == CommandResult {
       exit_code: 1,
-      stderr: "knows: sums: there are more possible skill sets than the limit of 7. "
+      stderr: "knows: skills.txt: there are more possible skill sets than the limit of 7. "
         + "Add prerequisites, or raise --limit.\n",
     }
 
-    expect run_command("sums --limit 0").exit_code == 2
+    expect run_command("skills.txt --limit 0").exit_code == 2
   })
 }
 
@@ -332,12 +306,12 @@ test "lists and typed lines that look the same give quizzes that look the same" 
 ) with scenarios {
   list = "# Sums\nCount:\n\nAdd up : Count\nTimes: Count, add up\n"
   typed = "Ana\ny 1\np\n\nJosé Luis\nyes\nl\np\nana\nn\nu\nn\njosé luis\nn\nq\n"
-  lists = [("plain", list.bytes), ("changed", with_insertions(list, in_list).bytes)]
-  scenarios.run(main, autostart: false, files: lists, () => {
-    plain = run_command("plain", input: typed)
+  with_tool(list, () => {
+    plain = run_command("skills.txt", input: typed)
     expect plain.stdout.ends_with("Add up: Ana\nTimes: José Luis\n")
 
-    changed = run_command("changed", input: with_insertions(typed, in_typed))
+    write_file("skills.txt", with_insertions(list, in_list))
+    changed = run_command("skills.txt", input: with_insertions(typed, in_typed))
     expect CommandResult { ..changed, stdout: as_seen(changed.stdout) }
       == CommandResult { stdout: as_seen(plain.stdout) }
   })
@@ -353,11 +327,11 @@ fn expect_as_model(needs: [List<Int>], steps: [Step]) {
     if model.prompt() is some(question) { questions.push(question) }
   }
 
-  scenarios.run(main, autostart: false, files: [("skills", model.file().bytes)], () => {
+  with_tool(model.file(), () => {
     lessons: List<Int?> = [none, Sim.below(needs.size)]
     for lesson in lessons {
       option = if lesson is some(skill) { " --lesson {skill}" } else { "" }
-      ran = run_command("skills{option}", input: input)
+      ran = run_command("skills.txt{option}", input: input)
       report = model.report(lesson)
       expect ran.exit_code == 0 and ran.stdout.last_bytes(report.size) == report
       expect ran.stdout.lines().filter(line => line.starts_with("Does ")).map(line => copy line)

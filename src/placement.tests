@@ -1,11 +1,10 @@
-import ./catalog { Catalog }
-import ./possibilities { Entry }
+import ./possibilities { Entry, unasked }
 
 // Skills 1 and 2 need skill 0, and skill 3 needs both of them.
 const diamond: List<SkillSet> = [0, 0b0001, 0b0001, 0b0110]
 
 fn after(entries: [(skills.Skill, Bool)]) -> Placement {
-  var possibilities = Possibilities.new(Catalog.of(diamond, 100), diamond)
+  var possibilities = unasked(diamond)
   for (skill, is_known) in entries { possibilities.record(Entry.of_verdict(skill, is_known)) }
   Placement.of(possibilities, diamond)
 }

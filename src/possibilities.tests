@@ -1,7 +1,7 @@
 import ./consistent
 import ./samples
 
-fn unasked(prerequisites: [SkillSet]) -> Possibilities {
+pub fn unasked(prerequisites: [SkillSet]) -> Possibilities {
   Possibilities.new(Catalog.of(prerequisites, 200), prerequisites)
 }
 

@@ -1,12 +1,4 @@
-import ./catalog { Catalog }
-import ./curriculum { Curriculum }
-
-fn new_quiz() -> Quiz {
-  curriculum = Curriculum.parse(
-    "Count\nAdd: Count\nSubtract: Count\nMultiply: Add\nDivide: Multiply, Subtract"
-  )
-  Quiz.new(Classroom.new(curriculum, Catalog.of(curriculum.prerequisites, 100)))
-}
+import ./helpers { loaded }
 
 // Types each of the lines, which are separated by commas, and returns the last reply.
 fn Quiz.enter(edit self, lines: Str) -> Text {
@@ -18,7 +10,7 @@ fn Quiz.enter(edit self, lines: Str) -> Text {
 const asks_for_a_name = "\nName of the next pupil? (q to finish)\n"
 
 test "the last verdict can be taken back, after the result is shown" {
-  var quiz = new_quiz()
+  var quiz = Quiz.new(loaded())
   _ = quiz.enter("Ana,n,n")
   last_question = quiz.prompt()
   expect quiz.enter("n") == "Ana knows 0 of 5 skills.\n  Ready to learn: Count\n"
@@ -28,7 +20,7 @@ test "the last verdict can be taken back, after the result is shown" {
 }
 
 test "an earlier pupil's verdict can be mended" {
-  var quiz = new_quiz()
+  var quiz = Quiz.new(loaded())
   expect quiz.enter("Ana,n,n,n,Luis,n,n,n,ana")
     == "Going back to Ana. Another child of that name needs a fuller one.\n"
       + "Ana knows 0 of 5 skills.\n  Ready to learn: Count\n"
@@ -37,7 +29,7 @@ test "an earlier pupil's verdict can be mended" {
 }
 
 test "undoing past the first verdict takes back the name, and stops there" {
-  var quiz = new_quiz()
+  var quiz = Quiz.new(loaded())
   _ = quiz.enter("Luis,n,n,n")
   before = quiz.report()
   expect quiz.enter("Anna,y,u,u") == "Anna had no verdicts, so the name is taken back.\n"
@@ -46,7 +38,7 @@ test "undoing past the first verdict takes back the name, and stops there" {
 }
 
 test "a pupil who is paused is placed as far as is certain, and can carry on later" {
-  var quiz = new_quiz()
+  var quiz = Quiz.new(loaded())
   _ = quiz.enter("Ana,n,y")
   question = quiz.prompt()
   expect quiz.enter("p") == """
@@ -68,7 +60,7 @@ test "a pupil who is paused is placed as far as is certain, and can carry on lat
 }
 
 test "the teacher can test a skill of her own choice" {
-  var quiz = new_quiz()
+  var quiz = Quiz.new(loaded())
   expect quiz.enter("l") == "1  Count\n2  Add\n3  Subtract\n4  Multiply\n5  Divide\n"
   expect quiz.enter("y 1") == no_question
   expect quiz.enter("Ana,y 1") == "Noted: Ana knows \"Count\".\n"
@@ -84,7 +76,7 @@ test "the teacher can test a skill of her own choice" {
 }
 
 test "a verdict on a skill that's settled, or isn't there, changes nothing" {
-  var quiz = new_quiz()
+  var quiz = Quiz.new(loaded())
   _ = quiz.enter("Ana,y 4")
   before = (quiz.prompt(), quiz.report())
   settled = "Earlier verdicts already show that Ana knows \"Count\"."
@@ -99,7 +91,7 @@ test "a verdict on a skill that's settled, or isn't there, changes nothing" {
 }
 
 test "a learned skill that's known, or isn't there, changes nothing, even in a pause" {
-  var quiz = new_quiz()
+  var quiz = Quiz.new(loaded())
   _ = quiz.enter(each("Ana,y 4", "Ana,y 4,p", "Ana,y 4,n"))
   before = (quiz.prompt(), quiz.report())
   expect quiz.enter("+ 1") == "Earlier verdicts already show that Ana knows \"Count\".\n"
@@ -111,7 +103,7 @@ test "a learned skill that's known, or isn't there, changes nothing, even in a p
 }
 
 test "a line that doesn't fit changes nothing" {
-  var quiz = new_quiz()
+  var quiz = Quiz.new(loaded())
   expect quiz.enter("y") == "No question is waiting. Type a name, or u to undo a verdict.\n"
   expect quiz.report() == "\nNobody was tested.\n"
 
@@ -124,7 +116,7 @@ test "a line that doesn't fit changes nothing" {
 }
 
 test "a name that's written surname first reads as one child in the groups" {
-  var quiz = new_quiz()
+  var quiz = Quiz.new(loaded())
   for name in ["Quispe, Ana", "Rosa"] { _ = quiz.handle(Command.parse(name)) + quiz.enter("n,n,n") }
 
   _ = quiz.enter("Ana,n,n,y")
@@ -132,11 +124,11 @@ test "a name that's written surname first reads as one child in the groups" {
 }
 
 test "a name that's pasted with a zero-width space leads to the same child" {
-  var quiz = new_quiz()
+  var quiz = Quiz.new(loaded())
   expect quiz.enter("Ana,n,n,n,Ana\u{200b}").starts_with("Going back to Ana.")
 }
 
 test "no run of commands makes it panic" (commands: List<Command>) {
-  var quiz = new_quiz()
+  var quiz = Quiz.new(loaded())
   for typed in commands { _ = quiz.handle(typed) + quiz.prompt() + quiz.report() }
 }

@@ -1,6 +1,6 @@
 import csv
 
-fn sums() -> Curriculum {
+fn four_skills() -> Curriculum {
   Curriculum.parse("Count\nAdd: Count\nSubtract: Count\nMultiply: Add")
 }
 
@@ -17,7 +17,7 @@ test "the report has each pupil, and then the groups and whoever is in none" {
     pupil("Rosa", 0b0011, 0b1100, 0),
   ]
 
-  expect of_class(sums(), pupils) == """
+  expect of_class(four_skills(), pupils) == """
     WHAT EACH PUPIL KNOWS
     Ana knows 2 of 4 skills.
       Knows up to: Add
@@ -42,8 +42,8 @@ test "the report has each pupil, and then the groups and whoever is in none" {
     """
 }
 
-expect of_class(sums(), []) == "Nobody was tested.\n"
-expect of_class(sums(), [], lesson: 0) == "Nobody was tested.\n"
+expect of_class(four_skills(), []) == "Nobody was tested.\n"
+expect of_class(four_skills(), [], lesson: 0) == "Nobody was tested.\n"
 
 test "today's lesson takes just the pupils who are ready for it, or says that it has none" {
   others = [
@@ -54,9 +54,9 @@ test "today's lesson takes just the pupils who are ready for it, or says that it
   ]
 
   rest = "Subtract: Luis, Sami, Rosa\nNo group, since every skill is known: Inti\n"
-  expect of_class(sums(), others, lesson: 3)
+  expect of_class(four_skills(), others, lesson: 3)
     .ends_with("TOGETHER\nNo group for today's lesson: Multiply\n{rest}")
-  expect of_class(sums(), others + [pupil("Ana", 0b0011, 0, 0b1100)], lesson: 3)
+  expect of_class(four_skills(), others + [pupil("Ana", 0b0011, 0, 0b1100)], lesson: 3)
     .ends_with("TOGETHER\nMultiply: Ana\n{rest}")
 }
 
@@ -86,7 +86,7 @@ test "each line of the groups reads back as just its children, whatever their na
   // They're all ready for one skill, or all know every skill, or none has been asked anything.
   (known, unsettled, ready): (SkillSet, SkillSet, SkillSet) =
     each((0, 0, 0b0001), (0b1111, 0, 0), (0, 0b1111, 0))
-  report = of_class(sums(), names.map(name => pupil(name, known, unsettled, ready)))
+  report = of_class(four_skills(), names.map(name => pupil(name, known, unsettled, ready)))
   line = report.lines().last() else panic("the report is empty")
   expect children_on(line) == names
 }

@@ -43,7 +43,7 @@ pub fn any_large_prerequisites(most_sets: Int) -> List<SkillSet> {
   prerequisites
 }
 
-fn count_sets(prerequisites: [SkillSet]) -> Int {
+pub fn count_sets(prerequisites: [SkillSet]) -> Int {
   implications = Implications.of(prerequisites)
   var census = Census.new(implications)
   census.count(implications.all)

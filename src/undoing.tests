@@ -1,9 +1,6 @@
 // Compares taking back with a plain model, which calls none of the program's code.
-import ./catalog { Catalog }
-import ./class_text
-import ./classroom { Classroom }
 import ./command { Command }
-import ./curriculum { Curriculum }
+import ./helpers { loaded, text_of }
 import ./possibilities { Kind }
 import ./quiz { Quiz }
 
@@ -49,14 +46,6 @@ fn file_of(history: [Said]) -> Text {
   "pupil: Ana\n" + history.map(said => "{said.line()}\n").join("")
 }
 
-fn opened(text: Str) -> Classroom {
-  curriculum = Curriculum.parse(list)
-  var classroom = Classroom.new(curriculum, Catalog.of(curriculum.prerequisites, 100))
-  _ = class_text.load(edit classroom, text, false)
-  classroom.call_up("Ana")
-  classroom
-}
-
 type Step = undo | learn(Listed)
 
 test "u deletes just the entries that it names, and restores the earlier sets, even on reopening" (
@@ -68,7 +57,8 @@ test "u deletes just the entries that it names, and restores the earlier sets, e
     if not sets_after(history + [said]).is_empty() { history.push(said) }
   }
 
-  var quiz = Quiz.new(opened(file_of(history)))
+  var quiz = Quiz.new(loaded(file_of(history), list))
+  _ = quiz.handle(:name("Ana"))
   for step in steps + List.filled(history.size + steps.size, Step.undo) {
     if step is :learn(skill) {
       said = Said { kind: :learned, skill }
@@ -87,10 +77,11 @@ test "u deletes just the entries that it names, and restores the earlier sets, e
     expect first_line.starts_with("Taken back: ")
     expect rest.starts_with(named.join("")) and rest.count("Dropped") == named.size
 
-    saved = class_text.of_class(quiz.classroom.curriculum, quiz.classroom.pupils)
+    saved = text_of(quiz.classroom)
     expect saved == file_of(history)
 
-    reopened = opened(saved)
+    var reopened = loaded(saved, list)
+    reopened.call_up("Ana")
     expect reopened.pupils == quiz.classroom.pupils
     sets = sets_after(earlier)
     for tally in [quiz.classroom.possibilities.tally(), reopened.possibilities.tally()] {
