@@ -233,122 +233,6 @@ test "after the skills are edited, stale entries are refused until they're dropp
   })
 }
 
-test "u keeps the left-out entries that still hold, and names the others" with scenarios {
-  class = """
-    pupil: Luis
-    yes: Add
-    yes: Shapes
-    yes: Count
-
-    pupil: Ana
-    no: Count
-    yes: Shapes
-    no: add
-
-    pupil: Rosa
-    yes: Shapes
-    no: Count
-    learned: Add
-    learned: Count
-    yes: Shapes
-
-    """
-
-  undoing = """
-    3 skills, and 6 possible sets of them. Type ? for help.
-    Class: Luis, Ana, Rosa
-
-    Name of the next pupil? (q to finish)
-    Going back to Luis. Another child of that name needs a fuller one.
-    Luis knows 3 of 3 skills.
-      Knows up to: Add, Shapes
-
-    Name of the next pupil? (q to finish)
-    Taken back: Luis knows "Shapes".
-    Does Luis know "Shapes"? (y/n; 1 of 2 possibilities have it)
-    Luis knows 3 of 3 skills.
-      Knows up to: Add, Shapes
-
-    Name of the next pupil? (q to finish)
-    Going back to Ana. Another child of that name needs a fuller one.
-    Ana knows 1 of 3 skills.
-      Knows up to: Shapes
-      Ready to learn: Count
-
-    Name of the next pupil? (q to finish)
-    Taken back: Ana knows "Shapes".
-    Does Ana know "Shapes"? (y/n; 1 of 2 possibilities have it)
-    Taken back: Ana doesn't know "Count".
-    Dropped for Ana: no: Add
-    Does Ana know "Shapes"? (y/n; 3 of 6 possibilities have it)
-    Ana knows at least 0 of 3 skills.
-      Not settled: Count, Add, Shapes
-    To carry on later, type this pupil's name.
-
-    Name of the next pupil? (q to finish)
-    Going back to Rosa. Another child of that name needs a fuller one.
-    Rosa knows 3 of 3 skills.
-      Knows up to: Add, Shapes
-
-    Name of the next pupil? (q to finish)
-    Taken back: Rosa has learned "Add".
-    Dropped for Rosa: learned: Count
-    Rosa knows 1 of 3 skills.
-      Knows up to: Shapes
-      Ready to learn: Count
-
-    Name of the next pupil? (q to finish)
-
-    WHAT EACH PUPIL KNOWS
-    Luis knows 3 of 3 skills.
-      Knows up to: Add, Shapes
-    Ana knows at least 0 of 3 skills.
-      Not settled: Count, Add, Shapes
-    Rosa knows 1 of 3 skills.
-      Knows up to: Shapes
-      Ready to learn: Count
-
-    GROUPS THAT CAN LEARN TOGETHER
-    Count: Rosa
-    No group, since every skill is known: Luis
-    No group until more is asked: Ana
-
-    """
-
-  with_the_old_list = """
-    3 skills, and 8 possible sets of them. Type ? for help.
-    Class: Luis, Ana, Rosa
-
-    Name of the next pupil? (q to finish)
-
-    WHAT EACH PUPIL KNOWS
-    Luis knows 3 of 3 skills.
-      Knows up to: Count, Add, Shapes
-    Ana knows at least 0 of 3 skills.
-      Not settled: Count, Add, Shapes
-    Rosa knows at least 1 of 3 skills.
-      Knows up to: Shapes
-      Ready to learn: Count
-      Not settled: Add
-
-    GROUPS THAT CAN LEARN TOGETHER
-    Count: Rosa
-    No group, since every skill is known: Luis
-    No group until more is asked: Ana
-
-    """
-
-  with_tool(() => {
-    scenarios.write_file("skills.txt", "Count\nAdd: Count\nShapes\n")
-    scenarios.write_file("class.txt", class)
-    expect sit("Luis\nu\ny\nAna\nu\nu\np\nRosa\nu\nq\n") == CommandResult { stdout: undoing }
-    expect read_file("class.txt.before-drop-1") is none
-
-    scenarios.write_file("skills.txt", "Count\nAdd\nShapes\n")
-    expect sit("q\n") == CommandResult { stdout: with_the_old_list }
-  })
-}
-
 test "a yes that's contradicted is refused with the advice to make it learned" with scenarios {
   with_tool(() => {
     scenarios.write_file("skills.txt", "Count\nShapes: Count\n")

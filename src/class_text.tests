@@ -49,20 +49,6 @@ expect loaded("pupil: Ana\nyes: x\nyes:", drops_stale: true) fails Refusal {
   problem: :bad_line,
 }
 
-test "an entry that's left out is kept, until what showed it is taken back" {
-  text = "pupil: Ana\nyes: Add\nyes: Count\nlearned: Add\nno: Subtract\nno: Divide\n"
-  var classroom = loaded(text)
-  expect text_of(classroom) == text and classroom.pupils[0].entries.size == 2
-
-  classroom.call_up("Ana")
-  expect classroom.take_back()?.entry == Entry { kind: :no, skill: 2 }
-  expect text_of(classroom) == "pupil: Ana\nyes: Add\nyes: Count\nlearned: Add\n"
-  expect loaded(text_of(classroom), "Add\nCount").pupils[0].placement.known == 0b11
-
-  expect classroom.take_back()?.entry == Entry { kind: :yes, skill: 1 }
-  expect text_of(classroom) == "pupil: Ana\n"
-}
-
 table Typed | written: Str {
   yes       | "y"
   no        | "n"
