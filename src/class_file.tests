@@ -1,7 +1,9 @@
 // These tests run the real main with --class, on a simulated machine.
 import sim
 import tasks
-import server/scenarios { CommandResult, becomes_true, read_file, run_command, start_command }
+import server/scenarios {
+  CommandResult, becomes_true, read_file, run_command, start_command, write_file,
+}
 import ./helpers { sit, start_sitting, with_class, with_tool }
 
 test "a class carries on over three sittings" with scenarios {
@@ -127,176 +129,6 @@ test "a class carries on over three sittings" with scenarios {
   })
 }
 
-test "after the skills are edited, stale entries are refused until they're dropped" with scenarios {
-  class = """
-    pupil: Luis
-    no: Subtract
-    yes: add
-    no: Multiply
-    learned: Subtract
-
-    pupil: Rosa
-    yes: Subtract
-    no: Add
-    yes: Count
-    no: Divide
-
-    pupil: Inti
-
-    """
-
-  dropping = """
-    5 skills, and 10 possible sets of them. Type ? for help.
-    Dropped for Luis: no: Multiply
-    Dropped for Rosa: no: Add
-    The class as it was is kept in class.txt.before-drop-1
-    Class: Luis, Rosa, Inti
-
-    Name of the next pupil? (q to finish)
-
-    WHAT EACH PUPIL KNOWS
-    Luis knows at least 3 of 5 skills.
-      Knows up to: Subtract
-      Ready to learn: Divide
-      Not settled: Shapes
-    Rosa knows at least 3 of 5 skills.
-      Knows up to: Subtract
-      Ready to learn: Divide
-      Not settled: Shapes
-    Inti knows at least 0 of 5 skills.
-      Not settled: Shapes, Count, Add, Subtract, Divide
-
-    GROUPS THAT CAN LEARN TOGETHER
-    Divide: Luis, Rosa
-    No group until more is asked: Inti
-
-    """
-
-  afterward = """
-    5 skills, and 10 possible sets of them. Type ? for help.
-    Class: Luis, Rosa, Inti
-
-    Name of the next pupil? (q to finish)
-    Going back to Rosa. Another child of that name needs a fuller one.
-    Does Rosa know "Shapes"? (y/n; 1 of 2 possibilities have it)
-    Taken back: Rosa doesn't know "Divide".
-    Does Rosa know "Shapes"? (y/n; 2 of 4 possibilities have it)
-    Taken back: Rosa knows "Subtract".
-    Dropped for Rosa: yes: Count
-    Does Rosa know "Shapes"? (y/n; 5 of 10 possibilities have it)
-    Rosa knows at least 0 of 5 skills.
-      Not settled: Shapes, Count, Add, Subtract, Divide
-    To carry on later, type this pupil's name.
-
-    Name of the next pupil? (q to finish)
-    Going back to Luis. Another child of that name needs a fuller one.
-    Does Luis know "Shapes"? (y/n; 1 of 2 possibilities have it)
-    Luis knows 3 of 5 skills.
-      Knows up to: Subtract
-      Ready to learn: Shapes, Divide
-
-    Name of the next pupil? (q to finish)
-
-    WHAT EACH PUPIL KNOWS
-    Luis knows 3 of 5 skills.
-      Knows up to: Subtract
-      Ready to learn: Shapes, Divide
-    Rosa knows at least 0 of 5 skills.
-      Not settled: Shapes, Count, Add, Subtract, Divide
-    Inti knows at least 0 of 5 skills.
-      Not settled: Shapes, Count, Add, Subtract, Divide
-
-    GROUPS THAT CAN LEARN TOGETHER
-    Shapes: Luis
-    No group until more is asked: Rosa, Inti
-
-    """
-
-  with_tool(() => {
-    scenarios.write_file(
-      "skills.txt",
-      "Shapes\nCount\nSubtract: Add\nAdd: Count\nDivide: Subtract\n",
-    )
-    scenarios.write_file("class.txt", class)
-    expect sit("Sami\ny\nq\n") == CommandResult {
-      exit_code: 1,
-      stderr: "knows: class.txt: line 4: \"Multiply\" isn't in the list of skills. "
-        + "To drop such entries, add --drop-stale.\n",
-    }
-
-    expect read_file("class.txt") == class
-    expect run_command("{with_class} --drop-stale", input: "q\n")
-      == CommandResult { stdout: dropping }
-    expect read_file("class.txt")
-      == class.replace("no: Multiply\n", "").replace("no: Add\n", "").replace("add", "Add")
-    expect sit("Rosa\nu\nu\np\nLuis\nn\nq\n") == CommandResult { stdout: afterward }
-  })
-}
-
-test "a yes that's contradicted is refused with the advice to make it learned" with scenarios {
-  with_tool(() => {
-    scenarios.write_file("skills.txt", "Count\nShapes: Count\n")
-    scenarios.write_file("class.txt", "pupil: Luis\nno: Count\nlearned: Count\nyes: Shapes\n")
-    expect sit("q\n") == CommandResult {
-      exit_code: 1,
-      stderr: "knows: class.txt: line 4: earlier entries contradict \"yes: Shapes\". "
-        + "If the pupil has since learned it, change \"yes\" to \"learned\". "
-        + "To drop such entries, add --drop-stale.\n",
-    }
-  })
-}
-
-test "--drop-stale excuses no bad line, and needs --class" with scenarios {
-  class = "pupil: Ana\nyes: Fractions\n\npupil: Luis\nno: Add\npupil: ANA\nmaybe: Add\n"
-  with_tool(() => {
-    scenarios.write_file("class.txt", class)
-    expect run_command("{with_class} --drop-stale", input: "q\n") == CommandResult {
-      exit_code: 1,
-      stderr: "knows: class.txt: line 6: \"ANA\" is in the class twice\n",
-    }
-
-    expect read_file("class.txt") == class
-    alone = run_command("skills.txt --drop-stale")
-    expect alone.exit_code == 2 and alone.stdout == "" and alone.stderr.contains("needs --class")
-  })
-}
-
-test "an entry whose skill has a colon or a comma is a bad line, and never stale" with scenarios {
-  (class, line) = each(
-    ("pupil: Luis\nyes: Countpupil: Ana\nyes: Add\n", 2),
-    ("pupil: Quispe, Ana: grade 2\nyes: Count\nyes: Add, Subtract\n", 3),
-  )
-
-  refused = CommandResult {
-    exit_code: 1,
-    stderr: "knows: class.txt: line {line}: expected \"pupil:\" and a name, "
-      + "or \"yes:\", \"no:\" or \"learned:\" and a skill\n",
-  }
-
-  with_tool(() => {
-    scenarios.write_file("class.txt", class)
-    expect run_command(with_class + each(" --drop-stale", ""), input: "q\n") == refused
-    expect read_file("class.txt") == class
-  })
-}
-
-test "such a line is refused even after a stale one" with scenarios {
-  class = "pupil: Quispe, Ana: grade 2\nno: Halves\nyes: Add, Subtract\n"
-  with_tool(() => {
-    scenarios.write_file("class.txt", class)
-    ran = run_command("{with_class} --drop-stale", input: "q\n")
-    expect ran.exit_code == 1 and ran.stdout == "" and ran.stderr.contains("line 3:")
-    expect read_file("class.txt") == class
-  })
-}
-
-test "stale entries are dropped all at once or not at all" with scenarios {
-  with_tool(() => {
-    scenarios.write_file("class.txt", "pupil: Ana\nyes: Shapes\nyes: Add\nno: Count\n")
-    scenarios.check_all_or_nothing("{with_class} --drop-stale", reads: [with_class])
-  })
-}
-
 test "a missing file is made at once, and each change is saved before its reply" with scenarios {
   with_tool(() => {
     process = start_command(with_class)
@@ -322,7 +154,7 @@ test "a missing file is made at once, and each change is saved before its reply"
 
 test "a file is left as it is if it's refused, or if nothing changes" with scenarios {
   with_tool(() => {
-    scenarios.write_file("class.txt", "pupil: Ana\nyes: add\npupil: ana")
+    write_file("class.txt", "pupil: Ana\nyes: add\npupil: ana")
     expect sit("Luis\n") == CommandResult {
       exit_code: 1,
       stderr: "knows: class.txt: line 3: \"ana\" is in the class twice\n",
@@ -330,7 +162,7 @@ test "a file is left as it is if it's refused, or if nothing changes" with scena
 
     expect read_file("class.txt") == "pupil: Ana\nyes: add\npupil: ana"
 
-    scenarios.write_file("class.txt", "pupil: Ana\r\nyes: add")
+    write_file("class.txt", "pupil: Ana\r\nyes: add")
     expect sit("ana\ny 1\nl\np\nq\n").exit_code == 0
     expect read_file("class.txt") == "pupil: Ana\r\nyes: add"
   })
@@ -338,7 +170,7 @@ test "a file is left as it is if it's refused, or if nothing changes" with scena
 
 test "a file that can't be read is never taken for an empty class" with scenarios {
   with_tool(() => {
-    scenarios.write_file("class.txt", concat(["pupil: Mar", [0xed], "a\n"]))
+    write_file("class.txt", concat(["pupil: Mar", [0xed], "a\n"]))
     ran = sit("Luis\n")
     expect ran.exit_code == 2 and ran.stdout == "" and ran.stderr.contains("UTF-8")
     expect scenarios.read_file_bytes("class.txt") == concat(["pupil: Mar", [0xed], "a\n"])
@@ -411,7 +243,7 @@ fn report_in(ran: CommandResult) -> Str {
 test "an edit that's made during a run isn't overwritten" with scenarios {
   with_tool(() => {
     process = start_sitting("Ana\n")
-    scenarios.write_file("class.txt", "pupil: Ana\npupil: Rosa\n")
+    write_file("class.txt", "pupil: Ana\npupil: Rosa\n")
     process.type_text("y\n")
     expect process.wait_for_exit(1s) == 2 and process.stdout().ends_with("is asked: Ana\n")
     expect process.stderr()
@@ -432,7 +264,7 @@ test "however it stops, the file is as last printed, or one change further on" w
   ]
 
   with_tool(() => {
-    scenarios.write_file("class.txt", rosa)
+    write_file("class.txt", rosa)
     ran = simulate(() => sit("Ana\nn\n+ 3\nu\n"))
     scenarios.power_loss()
 
@@ -442,7 +274,7 @@ test "however it stops, the file is as last printed, or one change further on" w
     expect states[shown..].first_items(2).has(saved)
     if ran.exit_code == 0 { expect shown == 4 }
     if ran.stdout.contains("WHAT EACH PUPIL KNOWS") {
-      scenarios.write_file("class.txt", states[shown])
+      write_file("class.txt", states[shown])
       expect ran.stdout.ends_with(report_in(sit("")))
     }
   })

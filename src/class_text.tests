@@ -1,4 +1,6 @@
-import ./helpers { loaded, text_of }
+// The class file's text: what's read and written, which lines are refused, and with what advice.
+import server/scenarios { CommandResult, read_file, run_command, write_file }
+import ./helpers { loaded, sit, text_of, with_class, with_tool }
 import ./quiz { Quiz }
 
 test "a class is written as it was read" {
@@ -83,6 +85,35 @@ test "whatever is typed, the class reads back exactly" (lines: List<Line>) {
   }
 }
 
+test "an entry whose skill has a colon or a comma is a bad line, and never stale" with scenarios {
+  (class, line) = each(
+    ("pupil: Luis\nyes: Countpupil: Ana\nyes: Add\n", 2),
+    ("pupil: Quispe, Ana: grade 2\nyes: Count\nyes: Add, Subtract\n", 3),
+  )
+
+  refused = CommandResult {
+    exit_code: 1,
+    stderr: "knows: class.txt: line {line}: expected \"pupil:\" and a name, "
+      + "or \"yes:\", \"no:\" or \"learned:\" and a skill\n",
+  }
+
+  with_tool(() => {
+    write_file("class.txt", class)
+    expect run_command(with_class + each(" --drop-stale", ""), input: "q\n") == refused
+    expect read_file("class.txt") == class
+  })
+}
+
+test "such a line is refused even after a stale one" with scenarios {
+  class = "pupil: Quispe, Ana: grade 2\nno: Halves\nyes: Add, Subtract\n"
+  with_tool(() => {
+    write_file("class.txt", class)
+    ran = run_command("{with_class} --drop-stale", input: "q\n")
+    expect ran.exit_code == 1 and ran.stdout == "" and ran.stderr.contains("line 3:")
+    expect read_file("class.txt") == class
+  })
+}
+
 // The list has the first three.
 table Named | written: Str {
   count     | "Count"
@@ -151,6 +182,18 @@ test "an entry is called stale only if another list could have its skill" {
   }
 
   panic("it was accepted")
+}
+
+test "a yes that's contradicted is refused with the advice to make it learned" with scenarios {
+  with_tool("Count\nShapes: Count\n", () => {
+    write_file("class.txt", "pupil: Luis\nno: Count\nlearned: Count\nyes: Shapes\n")
+    expect sit("q\n") == CommandResult {
+      exit_code: 1,
+      stderr: "knows: class.txt: line 4: earlier entries contradict \"yes: Shapes\". "
+        + "If the pupil has since learned it, change \"yes\" to \"learned\". "
+        + "To drop such entries, add --drop-stale.\n",
+    }
+  })
 }
 
 const learned_advice = "If the pupil has since learned it, change \"yes\" to \"learned\"."

@@ -1,10 +1,134 @@
-// These tests run the real main with --drop-stale, and look at the copy that it keeps.
+// These tests run the real main on a class that has stale entries, and look at what --drop-stale
+// removes and at the copy that it keeps.
 import server/scenarios { CommandResult, read_file, run_command, write_file }
-import ./helpers { sums, with_class, with_tool }
+import ./helpers { sit, sums, with_class, with_tool }
 
 const reading = "Letters\nWords: Letters\n"
 const sums_class = "pupil: Luis\nno: Subtract\nyes: add\nno: Multiply\n\npupil: Ana\nyes: Divide\n"
 const dropping_stale = "{with_class} --drop-stale"
+
+test "after the skills are edited, stale entries are refused until they're dropped" with scenarios {
+  class = """
+    pupil: Luis
+    no: Subtract
+    yes: add
+    no: Multiply
+    learned: Subtract
+
+    pupil: Rosa
+    yes: Subtract
+    no: Add
+    yes: Count
+    no: Divide
+
+    pupil: Inti
+
+    """
+
+  dropping = """
+    5 skills, and 10 possible sets of them. Type ? for help.
+    Dropped for Luis: no: Multiply
+    Dropped for Rosa: no: Add
+    The class as it was is kept in class.txt.before-drop-1
+    Class: Luis, Rosa, Inti
+
+    Name of the next pupil? (q to finish)
+
+    WHAT EACH PUPIL KNOWS
+    Luis knows at least 3 of 5 skills.
+      Knows up to: Subtract
+      Ready to learn: Divide
+      Not settled: Shapes
+    Rosa knows at least 3 of 5 skills.
+      Knows up to: Subtract
+      Ready to learn: Divide
+      Not settled: Shapes
+    Inti knows at least 0 of 5 skills.
+      Not settled: Shapes, Count, Add, Subtract, Divide
+
+    GROUPS THAT CAN LEARN TOGETHER
+    Divide: Luis, Rosa
+    No group until more is asked: Inti
+
+    """
+
+  afterward = """
+    5 skills, and 10 possible sets of them. Type ? for help.
+    Class: Luis, Rosa, Inti
+
+    Name of the next pupil? (q to finish)
+    Going back to Rosa. Another child of that name needs a fuller one.
+    Does Rosa know "Shapes"? (y/n; 1 of 2 possibilities have it)
+    Taken back: Rosa doesn't know "Divide".
+    Does Rosa know "Shapes"? (y/n; 2 of 4 possibilities have it)
+    Taken back: Rosa knows "Subtract".
+    Dropped for Rosa: yes: Count
+    Does Rosa know "Shapes"? (y/n; 5 of 10 possibilities have it)
+    Rosa knows at least 0 of 5 skills.
+      Not settled: Shapes, Count, Add, Subtract, Divide
+    To carry on later, type this pupil's name.
+
+    Name of the next pupil? (q to finish)
+    Going back to Luis. Another child of that name needs a fuller one.
+    Does Luis know "Shapes"? (y/n; 1 of 2 possibilities have it)
+    Luis knows 3 of 5 skills.
+      Knows up to: Subtract
+      Ready to learn: Shapes, Divide
+
+    Name of the next pupil? (q to finish)
+
+    WHAT EACH PUPIL KNOWS
+    Luis knows 3 of 5 skills.
+      Knows up to: Subtract
+      Ready to learn: Shapes, Divide
+    Rosa knows at least 0 of 5 skills.
+      Not settled: Shapes, Count, Add, Subtract, Divide
+    Inti knows at least 0 of 5 skills.
+      Not settled: Shapes, Count, Add, Subtract, Divide
+
+    GROUPS THAT CAN LEARN TOGETHER
+    Shapes: Luis
+    No group until more is asked: Rosa, Inti
+
+    """
+
+  with_tool("Shapes\nCount\nSubtract: Add\nAdd: Count\nDivide: Subtract\n", () => {
+    write_file("class.txt", class)
+    expect sit("Sami\ny\nq\n") == CommandResult {
+      exit_code: 1,
+      stderr: "knows: class.txt: line 4: \"Multiply\" isn't in the list of skills. "
+        + "To drop such entries, add --drop-stale.\n",
+    }
+
+    expect read_file("class.txt") == class
+    expect run_command(dropping_stale, input: "q\n") == CommandResult { stdout: dropping }
+    expect read_file("class.txt")
+      == class.replace("no: Multiply\n", "").replace("no: Add\n", "").replace("add", "Add")
+    expect sit("Rosa\nu\nu\np\nLuis\nn\nq\n") == CommandResult { stdout: afterward }
+  })
+}
+
+test "--drop-stale excuses no bad line, and needs --class" with scenarios {
+  class = "pupil: Ana\nyes: Fractions\n\npupil: Luis\nno: Add\npupil: ANA\nmaybe: Add\n"
+  with_tool(() => {
+    write_file("class.txt", class)
+    expect run_command(dropping_stale, input: "q\n") == CommandResult {
+      exit_code: 1,
+      stderr: "knows: class.txt: line 6: \"ANA\" is in the class twice\n",
+    }
+
+    expect read_file("class.txt") == class
+    alone = run_command("skills.txt --drop-stale")
+    expect alone.exit_code == 2 and alone.stdout == "" and alone.stderr.contains("needs --class")
+  })
+}
+
+test "stale entries are dropped all at once or not at all" with scenarios {
+  with_tool(() => {
+    write_file("class.txt", "pupil: Ana\nyes: Shapes\nyes: Add\nno: Count\n")
+    scenarios.check_all_or_nothing(dropping_stale, reads: [with_class])
+  })
+}
 
 test "a class that's opened with the wrong list can be had back from its copy" with scenarios {
   dropping = """
