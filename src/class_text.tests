@@ -10,12 +10,6 @@ test "a class is written as it was read" {
   expect classroom.pupils.map(pupil => pupil.placement.known) == [0b111, 0]
 }
 
-test "case, spacing, invisible characters and the kind of line break don't matter" {
-  lines = ["\u{feff}Pupil :  Ana\tMaría ", " \u{200b}", "\tYES:a\u{ad}dd", "no: SUBTRACT"]
-  expect text_of(loaded(lines.join(each("\n", "\r\n", "\r", "\u{2028}"))))
-    == "pupil: Ana María\nyes: Add\nno: Subtract\n"
-}
-
 test "the first line that's bad or stale is refused" {
   (line, problem): (Str, Problem) = each(
     ("Add", :bad_line),

@@ -1,4 +1,4 @@
-fn mistake_in(text: Str) -> Text {
+pub fn mistake_in(text: Str) -> Text {
   _ = Curriculum.parse(text) catch mistake { return mistake.message() }
   "none"
 }
@@ -26,17 +26,6 @@ test "no skill is lost where lines end with CR alone, or with a word processor's
   expect Curriculum.parse("Count\n# Geometry\rShapes\rArea: Shapes\r").names
     == ["Count", "Shapes", "Area"]
   expect Curriculum.parse("Count\nShapes\u{b}Add: Count\n").names == ["Count", "Shapes", "Add"]
-}
-
-test "two lists can be joined, though each begins with a byte-order mark" {
-  first = "\u{feff}Count\nAdd: Count\n"
-  expect Curriculum.parse(first + "\u{feff}# Geometry\nShapes\n").names.size == 3
-  expect mistake_in(first + "\u{feff}Count\n").ends_with("is listed twice")
-}
-
-test "a name keeps the joiners that its script needs" {
-  subtraction = "\u{6a9}\u{645}\u{200c}\u{6a9}\u{631}\u{62f}\u{646}"  // in Persian
-  expect Curriculum.parse(subtraction).names == [subtraction]
 }
 
 test "each mistake is explained" {

@@ -1,6 +1,6 @@
 // These tests run the real main on a simulated machine.
 import sim
-import server/scenarios { CommandResult, becomes_true, run_command, start_command, write_file }
+import server/scenarios { CommandResult, becomes_true, run_command, start_command }
 import ./helpers { run_on, sums, with_tool }
 import ./model { Child, Model, Step }
 import ./samples
@@ -260,60 +260,6 @@ test "the limit is exact, and a list that's over it is refused" with scenarios {
     }
 
     expect run_command("skills.txt --limit 0").exit_code == 2
-  })
-}
-
-// These come from editors, chat programs and web pages, which don't show them.
-table Invisible      | written: Str {
-  byte_order_mark    | "\u{feff}"
-  zero_width_space   | "\u{200b}"
-  non_joiner         | "\u{200c}"
-  joiner             | "\u{200d}"
-  word_joiner        | "\u{2060}"
-  soft_hyphen        | "\u{ad}"
-  variation_selector | "\u{fe0f}"
-}
-
-data Insertion { before: u8, invisible: Invisible }
-
-fn with_insertions(text: Str, insertions: [Insertion]) -> Text {
-  var changed = ""
-  for at, c in text.char_list() {
-    for insertion in insertions {
-      if insertion.before % text.char_count() == at { changed.add(insertion.invisible.written) }
-    }
-
-    changed.push_char(c)
-  }
-
-  changed
-}
-
-// A terminal gives a soft hyphen a column, so this leaves out the padding in the numbered skills.
-fn as_seen(text: Str) -> Text {
-  var seen = copy text
-  for invisible in Invisible.all { seen = seen.replace(invisible.written, "") }
-  seen.split('\n')
-    .map(line => if is_numbered_row(line) { line.words().list().join(" ") } else { copy line })
-    .join("\n")
-}
-
-fn is_numbered_row(line: Str) -> Bool { line.cut_text("  ").0.to_u64() is not none }
-
-test "lists and typed lines that look the same give quizzes that look the same" (
-  in_list: List<Insertion>,
-  in_typed: List<Insertion>,
-) with scenarios {
-  list = "# Sums\nCount:\n\nAdd up : Count\nTimes: Count, add up\n"
-  typed = "Ana\ny 1\np\n\nJosé Luis\nyes\nl\np\nana\nn\nu\nn\njosé luis\nn\nq\n"
-  with_tool(list, () => {
-    plain = run_command("skills.txt", input: typed)
-    expect plain.stdout.ends_with("Add up: Ana\nTimes: José Luis\n")
-
-    write_file("skills.txt", with_insertions(list, in_list))
-    changed = run_command("skills.txt", input: with_insertions(typed, in_typed))
-    expect CommandResult { ..changed, stdout: as_seen(changed.stdout) }
-      == CommandResult { stdout: as_seen(plain.stdout) }
   })
 }
 

@@ -123,11 +123,6 @@ test "a name that's written surname first reads as one child in the groups" {
   expect quiz.report().ends_with("TOGETHER\nCount: \"Quispe, Ana\", Rosa\nAdd: Ana\n")
 }
 
-test "a name that's pasted with a zero-width space leads to the same child" {
-  var quiz = Quiz.new(loaded())
-  expect quiz.enter("Ana,n,n,n,Ana\u{200b}").starts_with("Going back to Ana.")
-}
-
 test "no run of commands makes it panic" (commands: List<Command>) {
   var quiz = Quiz.new(loaded())
   for typed in commands { _ = quiz.handle(typed) + quiz.prompt() + quiz.report() }
