@@ -1,3 +1,7 @@
+// Reading the list of skills. The last few tests run the real main on it.
+import server/scenarios { CommandResult, run_command }
+import ./helpers { run_on, with_tool }
+
 pub fn mistake_in(text: Str) -> Text {
   _ = Curriculum.parse(text) catch mistake { return mistake.message() }
   "none"
@@ -198,3 +202,110 @@ test "a slip is named whatever else is wrong with the list" {
 }
 
 test "no text makes the reader panic" (text: Text) { _ = mistake_in(text) }
+
+test "a list that can't be used is refused" with scenarios {
+  with_tool("Add: Count\nCount: Add\n", () => {
+    expect run_command("skills.txt") == CommandResult {
+      exit_code: 1,
+      stderr: "knows: skills.txt: the prerequisites go in a circle: Add needs Count needs Add\n",
+    }
+
+    expect run_command("x")
+      == CommandResult { exit_code: 2, stderr: "knows: \"x\": no such file or folder\n" }
+  })
+}
+
+test "a line with another mark in place of its colon is refused" with scenarios {
+  (list, line) = each(
+    ("Count\nAdd: Count\nMultiply; Add\n", 3),
+    ("Count\t\t\nAdd\tCount\t\nSubtract\tCount\t\nMultiply\tAdd\tSubtract\n", 2),
+    ("数数\n加法：数数\n", 2),
+    ("# First term; grade 1\n\nMultiply: Add\nCount\nAdd; Count\n", 5),
+  )
+
+  expect run_on(list, "Ana\nn\nn\nn\n") == CommandResult {
+    exit_code: 1,
+    stderr: "knows: skills.txt: line {line}: a semicolon, a tab or \"：\" can't stand for the colon. "
+      + "Put \":\" after the skill's name\n",
+  }
+}
+
+test "comments, and tabs around a line or after its colon, are harmless" with scenarios {
+  list = "# Skill\tNeeds; if any\n\tCount\t\t\nAdd:\tCount\n\tMultiply: Add\t\n"
+  expected = """
+    3 skills, and 4 possible sets of them. Type ? for help.
+
+    Name of the next pupil? (q to finish)
+    Does Ana know "Add"? (y/n; 2 of 4 possibilities have it)
+    Does Ana know "Count"? (y/n; 1 of 2 possibilities have it)
+    Ana knows 1 of 3 skills.
+      Knows up to: Count
+      Ready to learn: Add
+
+    Name of the next pupil? (q to finish)
+
+    WHAT EACH PUPIL KNOWS
+    Ana knows 1 of 3 skills.
+      Knows up to: Count
+      Ready to learn: Add
+
+    GROUPS THAT CAN LEARN TOGETHER
+    Add: Ana
+
+    """
+
+  expect run_on(list, "Ana\nn\ny\nq\n") == CommandResult { stdout: expected }
+}
+
+test "a name can have a semicolon if its line has a colon" with scenarios {
+  list = "Count; by ones:\nAdd; no carrying: Count; by ones\n"
+  expected = """
+    2 skills, and 3 possible sets of them. Type ? for help.
+
+    Name of the next pupil? (q to finish)
+    Does Luis know "Count; by ones"? (y/n; 2 of 3 possibilities have it)
+    Does Luis know "Add; no carrying"? (y/n; 1 of 2 possibilities have it)
+    Luis knows 1 of 2 skills.
+      Knows up to: Count; by ones
+      Ready to learn: Add; no carrying
+
+    Name of the next pupil? (q to finish)
+
+    WHAT EACH PUPIL KNOWS
+    Luis knows 1 of 2 skills.
+      Knows up to: Count; by ones
+      Ready to learn: Add; no carrying
+
+    GROUPS THAT CAN LEARN TOGETHER
+    Add; no carrying: Luis
+
+    """
+
+  expect run_on(list, "Luis\ny\nn\nq\n") == CommandResult { stdout: expected }
+}
+
+test "a dash isn't taken for a colon" with scenarios {
+  expected = """
+    2 skills, and 4 possible sets of them. Type ? for help.
+
+    Name of the next pupil? (q to finish)
+    Does Rosa know "Add"? (y/n; 2 of 4 possibilities have it)
+    Does Rosa know "Multiply - Add"? (y/n; 1 of 2 possibilities have it)
+    Rosa knows 1 of 2 skills.
+      Knows up to: Add
+      Ready to learn: Multiply - Add
+
+    Name of the next pupil? (q to finish)
+
+    WHAT EACH PUPIL KNOWS
+    Rosa knows 1 of 2 skills.
+      Knows up to: Add
+      Ready to learn: Multiply - Add
+
+    GROUPS THAT CAN LEARN TOGETHER
+    Multiply - Add: Rosa
+
+    """
+
+  expect run_on("Add\nMultiply - Add\n", "Rosa\ny\nn\nq\n") == CommandResult { stdout: expected }
+}
