@@ -9,10 +9,10 @@ in typed.txt, so that the load can be timed:
     time tmp/knows skills.txt < typed.txt
 """
 import math
-import os
 import random
-import subprocess
 import sys
+
+from teacher import Teacher, any_child, as_lines, ready_for
 
 rng = random.Random(int(sys.argv[1]) if len(sys.argv) > 1 else 1)
 STRANDS = "Counting Adding Subtracting Multiplying Dividing Fractions Decimals Money Time Shapes"
@@ -26,65 +26,34 @@ for (step, needed), strand, other in zip(links, paired[::2], paired[1::2]):
     needs[strand[step]].append(other[needed])
 set_count = 25 * math.prod(25 - (4 - step) * (needed + 1) for step, needed in links)
 
-
-def ready_for(known):
-    return [skill for skill in needs if skill not in known and known.issuperset(needs[skill])]
-
-
-def any_child(level):
-    known = set()
-    for _ in range(level):
-        known.add(rng.choice(ready_for(known)))
-    return known
-
-
-with open("skills.txt", "w", encoding="utf-8") as file:
-    for skill, listed in needs.items():
-        file.write(f"{skill}: {', '.join(listed)}\n" if listed else f"{skill}\n")
-
-program = subprocess.Popen(
-    [os.environ["PROGRAM"], "skills.txt"],
-    stdin=subprocess.PIPE, stdout=subprocess.PIPE, encoding="utf-8", bufsize=1,
-)
-typed = []
-
-
-def enter(line):
-    """Returns the skill that's asked about next, or None if a name is."""
-    typed.append(line + "\n")
-    program.stdin.write(line + "\n")
-    while not (reply := program.stdout.readline()).startswith(("Does ", "Name ")):
-        assert reply, "the program ended early"
-    return reply.split('"')[1] if reply.startswith("Does ") else None
+teacher = Teacher(as_lines(needs), set_count)
 
 
 def quiz(name, known, most_verdicts):
-    skill = enter(name)
+    skill = teacher.enter(name)
     for _ in range(most_verdicts):
         if not skill:
             return
         verdict = "y" if skill in known else "n"
         if rng.random() < 0.1:
-            enter(verdict)
-            assert enter("u") == skill
-        skill = enter(verdict)
-    enter("p")
+            teacher.enter(verdict)
+            assert teacher.enter("u") == skill
+        skill = teacher.enter(verdict)
+    teacher.enter("p")
 
 
-assert f" {set_count:,} possible sets" in program.stdout.readline()
-assert program.stdout.readline() == "\n" and program.stdout.readline().startswith("Name ")
-children = {f"Niño {n}": any_child(n * 40 // 59) for n in rng.sample(range(60), 60)}
+children = {f"Niño {n}": any_child(rng, needs, n * 40 // 59) for n in rng.sample(range(60), 60)}
 for most_verdicts in (5, 41):
     for name, known in children.items():
         quiz(name, known, most_verdicts)
 
-report = program.communicate("q\n")[0]
-assert program.returncode == 0
+report = teacher.finish()
 for name, known in children.items():
     details = report.split(f"{name} knows {len(known)} of 40 skills.\n")[1].split("\nNiño")[0]
     ready = [line for line in details.splitlines() if line.startswith("  Ready to learn: ")]
-    assert sorted(ready[0].split(": ")[1].split(", ") if ready else []) == sorted(ready_for(known))
+    listed = ready[0].split(": ")[1].split(", ") if ready else []
+    assert sorted(listed) == sorted(ready_for(known, needs))
 
 with open("typed.txt", "w", encoding="utf-8") as file:
-    file.writelines(typed + ["q\n"])
-print(f"{set_count:,} sets, {len(children)} children, {len(typed)} lines typed")
+    file.writelines(teacher.typed + ["q\n"])
+print(f"{set_count:,} sets, {len(children)} children, {len(teacher.typed)} lines typed")

@@ -6,22 +6,15 @@ import re
 import subprocess
 import time
 
+from teacher import TEN_MILLION, as_lines, write
+
 rng = random.Random(1)
 COMMAND = [os.environ["PROGRAM"], "skills.txt", "--class", "class.txt"]
-
-
-def write(path, lines):
-    with open(path, "w", encoding="utf-8") as file:
-        file.writelines(line + "\n" for line in lines)
 
 
 def saved_lines(path="class.txt"):
     with open(path, encoding="utf-8") as file:
         return [line for line in file.read().splitlines() if line]
-
-
-def write_skills(needs, order):
-    write("skills.txt", [f"{skill}: {', '.join(needs[skill])}" for skill in order])
 
 
 def run(typed, *options):
@@ -119,11 +112,11 @@ names = [f"s{n}" for n in range(10)]
 for _ in range(30):
     listed = rng.sample(names, rng.randint(1, 10))
     needs = {s: rng.sample(listed[:at], min(at, rng.randint(0, 2))) for at, s in enumerate(listed)}
-    write_skills(needs, rng.sample(listed, len(listed)))
+    write("skills.txt", as_lines({skill: needs[skill] for skill in rng.sample(listed, len(listed))}))
     check_saved_class(needs, {f"Child{n}": any_entries(names, rng.randint(0, 12)) for n in range(5)})
 
 # Each line adds one line to the file, and gets one question in reply, so the two can be compared.
-write_skills({"Count": [], "Add": ["Count"]}, ["Count", "Add"])
+write("skills.txt", ["Count", "Add: Count"])
 typed = "".join(f"Child{n}\n+ 1\np\n" for n in range(1000))
 changes = [line for n in range(1000) for line in (f"pupil: Child{n}", "learned: Count")]
 for _ in range(20):
@@ -152,8 +145,6 @@ assert (second.returncode, second.stdout) == (2, "") and "another run" in second
 first.communicate("q\n")
 assert first.returncode == 0 and saved_lines() == ["pupil: Ana"]
 
-# Seven chains of four skills and seven lone skills have ten million sets, which is the limit.
-needs = {f"c{c}.{n}": [f"c{c}.{n - 1}"] if n else [] for c in range(7) for n in range(4)}
-needs |= {f"lone{n}": [] for n in range(7)}
-write_skills(needs, needs)
-check_saved_class(needs, {f"Child{n}": any_entries(list(needs), 60) for n in range(60)})
+write("skills.txt", as_lines(TEN_MILLION))
+school = {f"Child{n}": any_entries(list(TEN_MILLION), 60) for n in range(60)}
+check_saved_class(TEN_MILLION, school)
