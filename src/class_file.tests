@@ -1,7 +1,7 @@
 // Opening a class file, and coming back to it. These tests run the real main. There are more on the
 // class file in class_text.tests, saving.tests, locking.tests, left_out.tests and drop_stale.tests.
-import server/scenarios { CommandResult, read_file, write_file }
-import ./helpers { sit, with_tool }
+import server/scenarios { CommandResult, read_file, run_command, write_file }
+import ./helpers { sit, sums, with_class, with_tool }
 
 test "a class carries on over three sittings" with scenarios {
   first = """
@@ -139,6 +139,16 @@ test "a file is left as it is if it's refused, or if nothing changes" with scena
     write_file("class.txt", "pupil: Ana\r\nyes: add")
     expect sit("ana\ny 1\nl\np\nq\n").exit_code == 0
     expect read_file("class.txt") == "pupil: Ana\r\nyes: add"
+  })
+}
+
+test "no file is made if the list is refused" with scenarios {
+  (list, problem) =
+    each((sums, "limit"), ("Count\nAdd: Count, Multiply\nMultiply: Add\n", "circle"))
+  with_tool(list, () => {
+    ran = run_command("{with_class} --limit 7", input: "Ana\nq\n")
+    expect ran.exit_code == 1 and ran.stdout == "" and ran.stderr.contains(problem)
+    expect read_file("class.txt") is none
   })
 }
 

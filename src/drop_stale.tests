@@ -190,6 +190,43 @@ test "a class that's opened with the wrong list can be had back from its copy" w
   })
 }
 
+test "the copy is beside a class file in another folder, and is still stale" with scenarios {
+  class = "Pupil :  Luis\r\nYES: add\r\nyes: Count\r\nLearned: halves\r\nno: COUNT\r\nno: Multiply"
+  expected = """
+    5 skills, and 8 possible sets of them. Type ? for help.
+    Dropped for Luis: learned: halves
+    Dropped for Luis: no: COUNT
+    The class as it was is kept in year2/class.txt.before-drop-1
+    Class: Luis
+
+    Name of the next pupil? (q to finish)
+    Going back to Luis. Another child of that name needs a fuller one.
+    Does Luis know "Subtract"? (y/n; 1 of 2 possibilities have it)
+    Taken back: Luis doesn't know "Multiply".
+    Does Luis know "Subtract"? (y/n; 3 of 5 possibilities have it)
+    Taken back: Luis knows "Add".
+    Dropped for Luis: yes: Count
+    Does Luis know "Subtract"? (y/n; 4 of 8 possibilities have it)
+    Luis had no verdicts, so the name is taken back.
+
+    Name of the next pupil? (q to finish)
+
+    Nobody was tested.
+
+    """
+
+  with_tool(() => {
+    write_file("year2/class.txt", class)
+    expect run_command(
+      "skills.txt --class year2/class.txt --drop-stale",
+      input: "luis\nu\nu\nu\nq\n",
+    ) == CommandResult { stdout: expected }
+
+    ran = run_command("skills.txt --class year2/class.txt.before-drop-1", input: "q\n")
+    expect ran.exit_code == 1 and ran.stdout == "" and ran.stderr.contains("line 4:")
+  })
+}
+
 test "however it stops, what it drops is in the class file or in a whole copy" with scenarios {
   with_tool(reading, () => {
     write_file("class.txt", sums_class)

@@ -132,6 +132,141 @@ test "a skill can be noted as learned, even after the result or a pause" with sc
   expect run_on(sums, input) == CommandResult { stdout: expected }
 }
 
+test "a command can be a whole word, and one that doesn't fit is answered" with scenarios {
+  input =
+    "list\nyes\npause\nAna\nLuis\n\nYES 4\ny 1\nno 2\nn 0\nno\nn 3\nundo\nyes\nno\nquit\nRosa\n"
+  expected = """
+    5 skills, and 8 possible sets of them. Type ? for help.
+
+    Name of the next pupil? (q to finish)
+    1  Count
+    2  Add
+    3  Subtract
+    4  Multiply
+    5  Divide
+
+    Name of the next pupil? (q to finish)
+    No question is waiting. Type a name, or u to undo a verdict.
+
+    Name of the next pupil? (q to finish)
+    Nobody is being asked.
+
+    Name of the next pupil? (q to finish)
+    Does Ana know "Subtract"? (y/n; 4 of 8 possibilities have it)
+    Please answer y or n, or type ? for help.
+    Does Ana know "Subtract"? (y/n; 4 of 8 possibilities have it)
+    Does Ana know "Subtract"? (y/n; 4 of 8 possibilities have it)
+    Noted: Ana knows "Multiply".
+    Does Ana know "Subtract"? (y/n; 2 of 3 possibilities have it)
+    Earlier verdicts already show that Ana knows "Count".
+    Does Ana know "Subtract"? (y/n; 2 of 3 possibilities have it)
+    Earlier verdicts already show that Ana knows "Add". If that's wrong, undo with u.
+    Does Ana know "Subtract"? (y/n; 2 of 3 possibilities have it)
+    There's no skill 0. Type l to list them.
+    Does Ana know "Subtract"? (y/n; 2 of 3 possibilities have it)
+    Ana knows 3 of 5 skills.
+      Knows up to: Multiply
+      Ready to learn: Subtract
+
+    Name of the next pupil? (q to finish)
+    No question is waiting. Type a name, or u to undo a verdict.
+
+    Name of the next pupil? (q to finish)
+    Taken back: Ana doesn't know "Subtract".
+    Does Ana know "Subtract"? (y/n; 2 of 3 possibilities have it)
+    Does Ana know "Divide"? (y/n; 1 of 2 possibilities have it)
+    Ana knows 4 of 5 skills.
+      Knows up to: Subtract, Multiply
+      Ready to learn: Divide
+
+    Name of the next pupil? (q to finish)
+
+    WHAT EACH PUPIL KNOWS
+    Ana knows 4 of 5 skills.
+      Knows up to: Subtract, Multiply
+      Ready to learn: Divide
+
+    GROUPS THAT CAN LEARN TOGETHER
+    Divide: Ana
+
+    """
+
+  expect run_on(sums, input) == CommandResult { stdout: expected }
+}
+
+test "whatever isn't a command is a name, whose accents count but not its case" with scenarios {
+  list = "Divide: multiply,  SUBTRACT\nMultiply: Add\nSubtract: Count\nAdd: Count\nCount\n"
+  input = "l\nMaría\nn 1\nMaria\nn 1\n\"Tito\" Apaza\nn 1\n+ Add\ny 5\nMARÍA\n+ 1\nq\n"
+  expected = """
+    5 skills, and 8 possible sets of them. Type ? for help.
+
+    Name of the next pupil? (q to finish)
+    1  Count
+    2  Subtract
+    3  Add
+    4  Multiply
+    5  Divide
+
+    Name of the next pupil? (q to finish)
+    Does María know "Subtract"? (y/n; 4 of 8 possibilities have it)
+    Noted: María doesn't know "Count".
+    María knows 0 of 5 skills.
+      Ready to learn: Count
+
+    Name of the next pupil? (q to finish)
+    Does Maria know "Subtract"? (y/n; 4 of 8 possibilities have it)
+    Noted: Maria doesn't know "Count".
+    Maria knows 0 of 5 skills.
+      Ready to learn: Count
+
+    Name of the next pupil? (q to finish)
+    Does "Tito" Apaza know "Subtract"? (y/n; 4 of 8 possibilities have it)
+    Noted: "Tito" Apaza doesn't know "Count".
+    "Tito" Apaza knows 0 of 5 skills.
+      Ready to learn: Count
+
+    Name of the next pupil? (q to finish)
+    Does + Add know "Subtract"? (y/n; 4 of 8 possibilities have it)
+    Noted: + Add knows "Divide".
+    + Add knows 5 of 5 skills.
+      Knows up to: Divide
+
+    Name of the next pupil? (q to finish)
+    Going back to María. Another child of that name needs a fuller one.
+    María knows 0 of 5 skills.
+      Ready to learn: Count
+
+    Name of the next pupil? (q to finish)
+    Noted: María has learned "Count".
+    María knows 1 of 5 skills.
+      Knows up to: Count
+      Ready to learn: Subtract, Add
+
+    Name of the next pupil? (q to finish)
+
+    WHAT EACH PUPIL KNOWS
+    María knows 1 of 5 skills.
+      Knows up to: Count
+      Ready to learn: Subtract, Add
+    Maria knows 0 of 5 skills.
+      Ready to learn: Count
+    "Tito" Apaza knows 0 of 5 skills.
+      Ready to learn: Count
+    + Add knows 5 of 5 skills.
+      Knows up to: Divide
+
+    GROUPS THAT CAN LEARN TOGETHER
+    Count: Maria, \"\"\"Tito"" Apaza"
+    Subtract: María
+    No group, since every skill is known: + Add
+
+    """
+
+  with_tool(list, () => {
+    expect run_command("skills.txt --limit 8", input: input) == CommandResult { stdout: expected }
+  })
+}
+
 test "each question is shown before its answer is awaited" with scenarios {
   with_tool(() => {
     process = start_command("skills.txt")

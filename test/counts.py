@@ -9,6 +9,8 @@ import random
 import subprocess
 import sys
 
+from teacher import TEN_MILLION, as_lines, write
+
 rng = random.Random(int(sys.argv[1]) if len(sys.argv) > 1 else 1)
 
 
@@ -94,5 +96,34 @@ def check_class(needs):
     return len(expected)
 
 
+def check_learning_at_the_limit():
+    write("skills.txt", as_lines(TEN_MILLION))
+    command = [os.environ["PROGRAM"], "skills.txt"]
+    ran = subprocess.run(command, input="Ana\ny\nn 2\n+ 3\nu\nq\n", capture_output=True, text=True)
+    unsettled = [skill for skill in TEN_MILLION if skill not in ("lone0", "c0.1", "c0.2", "c0.3")]
+    assert ran.returncode == 0 and ran.stdout == f"""\
+35 skills, and 10,000,000 possible sets of them. Type ? for help.
+
+Name of the next pupil? (q to finish)
+Does Ana know "lone0"? (y/n; 5,000,000 of 10,000,000 possibilities have it)
+Does Ana know "lone1"? (y/n; 2,500,000 of 5,000,000 possibilities have it)
+Noted: Ana doesn't know "c0.1".
+Does Ana know "c0.0"? (y/n; 1,000,000 of 2,000,000 possibilities have it)
+Noted: Ana has learned "c0.2".
+Does Ana know "lone1"? (y/n; 500,000 of 1,000,000 possibilities have it)
+Taken back: Ana has learned "c0.2".
+Does Ana know "c0.0"? (y/n; 1,000,000 of 2,000,000 possibilities have it)
+
+WHAT EACH PUPIL KNOWS
+Ana knows at least 1 of 35 skills.
+  Knows up to: lone0
+  Not settled: {", ".join(unsettled)}
+
+GROUPS THAT CAN LEARN TOGETHER
+No group until more is asked: Ana
+""", ran.stdout
+
+
+check_learning_at_the_limit()
 questions = sum(check_class(any_list(most)) for most in [10**5, 10**6, 10**7] * 10)
 print(f"{questions:,} questions on 30 lists")
