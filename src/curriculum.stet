@@ -35,18 +35,19 @@ pub fn Mistake.message(self) -> Text {
   }
 }
 
-// One line of the file. Its name is looked up by `key`, and its `needs` are still names.
-type Entry { line: Int, name: Text, key: Text, needs: List<Text> }
+// One skill's line. Its name is looked up by `key`, and its `needs` are still names.
+type Listing { line: Int, name: Text, key: Text, needs: List<Text> }
 
 pub fn Curriculum.parse(text: Str) -> Curriculum {
-  entries = read_entries(writing.without_direction_marks(text))
-  needs = entries.map(entry => entry.needs.map(name => position_of(entries, name, entry.line)))
-  order = teaching_order(entries, needs)
-  names = order.map(position => entries[position].name)
+  listings = read_listings(writing.without_direction_marks(text))
+  needs =
+    listings.map(listing => listing.needs.map(name => position_of(listings, name, listing.line)))
+  order = teaching_order(listings, needs)
+  names = order.map(position => listings[position].name)
   Curriculum { names, prerequisites: prerequisites_in(order, needs) }
 }
 
-// Numbers the entries by their place in the `order`.
+// Numbers the listings by their place in the `order`.
 fn prerequisites_in(order: [Int], needs: [List<Int>]) -> List<SkillSet> {
   require order.size <= max_skills
   proved require is_teaching_order(order, needs) and order.all_distinct(it => it)
@@ -85,28 +86,28 @@ pub fn Curriculum.names_of(self, set: SkillSet) -> Text {
   text
 }
 
-fn read_entries(text: Str) -> List<Entry> {
+fn read_listings(text: Str) -> List<Listing> {
   lines = writing.lines(text)
   if lines.find_where(has_mistyped_colon) is some(index) { fail Mistake.mistyped_colon(index + 1) }
 
-  var entries = List<Entry>()
+  var listings = List<Listing>()
   for index, content in lines {
     line = index + 1
     if not lists_a_skill(content) { continue }
-    if entries.size == max_skills { fail Mistake.too_many_skills(line) }
+    if listings.size == max_skills { fail Mistake.too_many_skills(line) }
 
     (before, after) = content.cut(':')
     name = read_name(before, line)
     if name.has(',') { fail Mistake.comma_in_name(line) }
-    if find_entry(entries, name) is not none { fail Mistake.listed_twice(line, name) }
+    if find_listing(listings, name) is not none { fail Mistake.listed_twice(line, name) }
 
     listed = writing.tidy(after else "")
     needs = if listed.is_empty() { [] } else { listed.split(',').map(it => read_name(it, line)) }
-    entries.push(Entry { line, name, key: writing.name_key(name), needs })
+    listings.push(Listing { line, name, key: writing.name_key(name), needs })
   }
 
-  if entries.is_empty() { fail Mistake.no_skills }
-  entries
+  if listings.is_empty() { fail Mistake.no_skills }
+  listings
 }
 
 // Every line does, unless it's blank or a comment.
@@ -134,29 +135,29 @@ fn read_name(written: Str, line: Int) -> Text {
   name
 }
 
-fn find_entry(entries: [Entry], name: Str) -> Int? {
+fn find_listing(listings: [Listing], name: Str) -> Int? {
   key = writing.name_key(name)
-  entries.find_where(entry => entry.key == key)
+  listings.find_where(listing => listing.key == key)
 }
 
-fn position_of(entries: [Entry], name: Str, line: Int) -> Int {
-  find_entry(entries, name) else fail Mistake.not_listed(line, name)
+fn position_of(listings: [Listing], name: Str, line: Int) -> Int {
+  find_listing(listings, name) else fail Mistake.not_listed(line, name)
 }
 
-// Returns the entries' positions, with each one after those that it needs. A file that's already in
-// such an order keeps it.
-fn teaching_order(entries: [Entry], needs: [List<Int>]) -> List<Int> {
-  claim if succeeds { is_permutation(result, range_list(0, entries.size)) }
+// Returns the listings' positions, with each one after those that it needs. A file that's already
+// in such an order keeps it.
+fn teaching_order(listings: [Listing], needs: [List<Int>]) -> List<Int> {
+  claim if succeeds { is_permutation(result, range_list(0, listings.size)) }
   claim if succeeds {
     is_teaching_order(result, needs) and result.all_distinct(it => it)
   }
 
-  var order = List<Int>(), waiting = List.filled_by(entries.size, position => position)
+  var order = List<Int>(), waiting = List.filled_by(listings.size, position => position)
   while not waiting.is_empty() {
-    invariant is_permutation(order + waiting, range_list(0, entries.size))
+    invariant is_permutation(order + waiting, range_list(0, listings.size))
 
     next = waiting.find_where(position => needs[position].all(need => order.has(need)))
-      else fail Mistake.circle(find_circle(waiting, needs).map(position => entries[position].name))
+      else fail Mistake.circle(find_circle(waiting, needs).map(position => listings[position].name))
 
     order.push(waiting.remove(next))
   }
@@ -170,7 +171,7 @@ spec fn is_teaching_order(order: [Int], needs: [List<Int>]) -> Bool {
   }
 }
 
-// Each of these entries needs another of them, so following the needs has to come back to one.
+// Each of these listings needs another of them, so following the needs has to come back to one.
 fn find_circle(stuck: [Int], needs: [List<Int>]) -> List<Int> {
   var path = List<Int>(), position = stuck[0]
   loop {

@@ -16,7 +16,9 @@ pub fn form(ready: [SkillSet], lesson: Skill? = none) -> List<Group> {
   claim every pupil, set in ready { places(result, pupil) == Int(is_ready_for_something(set)) }
   claim every group in result { is_ascending(group.pupils) }
   claim result.all_distinct(group => group.skill)
-  claim every at, group in result { group.is_best_for(left_out(ready, result[..at]), lesson) }
+  claim every at, group in result {
+    group.is_best_for(still_waiting(ready, result[..at]), lesson)
+  }
 
   // Nobody who is ready for the lesson misses it for the sake of a larger group.
   claim every pupil, set in ready {
@@ -32,8 +34,10 @@ pub fn form(ready: [SkillSet], lesson: Skill? = none) -> List<Group> {
         or places(groups, pupil) == 1 and waiting[pupil] == 0 and is_ready_for_something(set)
     }
 
-    invariant waiting == left_out(ready, groups)
-    invariant every at, group in groups { group.is_best_for(left_out(ready, groups[..at]), lesson) }
+    invariant waiting == still_waiting(ready, groups)
+    invariant every at, group in groups {
+      group.is_best_for(still_waiting(ready, groups[..at]), lesson)
+    }
 
     // Nobody is left waiting for a skill that has a group, so it can't get a second.
     invariant every group in groups {
@@ -47,7 +51,7 @@ pub fn form(ready: [SkillSet], lesson: Skill? = none) -> List<Group> {
 }
 
 // What each pupil is ready for, or nothing if one of the groups has them.
-pub spec fn left_out(ready: [SkillSet], groups: [Group]) -> List<SkillSet> {
+pub spec fn still_waiting(ready: [SkillSet], groups: [Group]) -> List<SkillSet> {
   range_list(0, ready.size).map(pupil => if places(groups, pupil) == 0 { ready[pupil] } else { 0 })
 }
 

@@ -34,9 +34,9 @@ pub fn of_class(curriculum: Curriculum, pupils: [Pupil], lesson: Skill? = none) 
     text.add(labeled(curriculum.names[group.skill], names))
   }
 
-  left_out = pupils.filter(pupil => pupil.placement.ready == 0)
-  finished = left_out.filter(pupil => pupil.placement.unsettled == 0)
-  unfinished = left_out.filter(pupil => pupil.placement.unsettled != 0)
+  ungrouped = pupils.filter(pupil => pupil.placement.ready == 0)
+  finished = ungrouped.filter(pupil => pupil.placement.unsettled == 0)
+  unfinished = ungrouped.filter(pupil => pupil.placement.unsettled != 0)
   text
     + labeled("No group, since every skill is known", names_of(finished))
     + labeled("No group until more is asked", names_of(unfinished))
