@@ -101,16 +101,9 @@ pub fn of_class(curriculum: Curriculum, pupils: [Pupil]) -> Text {
 
 fn of_pupil(curriculum: Curriculum, pupil: Pupil) -> Text {
   var text = "pupil: {pupil.name}\n"
-  for at, entry in pupil.entries {
-    text.add(of_entry(curriculum, entry))
-    for left in pupil.left_out {
-      if left.after == at + 1 { text.add(of_entry(curriculum, left.entry)) }
-    }
+  for line in pupil.history.lines {
+    text.add("{line.entry.kind.name}: {curriculum.names[line.entry.skill]}\n")
   }
 
   text
-}
-
-fn of_entry(curriculum: Curriculum, entry: Entry) -> Text {
-  "{entry.kind.name}: {curriculum.names[entry.skill]}\n"
 }

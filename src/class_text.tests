@@ -152,7 +152,7 @@ test "whichever entries run on to the next line, no child is lost or gets anothe
 
   expect classroom.pupils.map(pupil => pupil.name) == names
   for pupil in classroom.pupils {
-    kept = pupil.entries + pupil.left_out.map(left => left.entry)
+    kept = pupil.history.lines.map(line => line.entry)
     accounted_for = kept.map(it => "{it.kind.name}: {classroom.curriculum.names[it.skill]}")
       + written_for(pupil.name, dropped)
     expect accounted_for.sorted() == written_for(pupil.name, given).sorted()

@@ -2,21 +2,12 @@
 import ./catalog { Catalog }
 import ./consistent { lists_consistent }
 import ./curriculum { Curriculum }
+import ./history { History, counted, takes_back }
 import ./placement { Placement }
-import ./possibilities { Possibilities, Entry, allowed, is_shown }
-import ./skills { SkillSet }
+import ./possibilities { Possibilities, Entry, allowed }
 import ./writing
 
-pub data Pupil {
-  name: Text,
-  entries: List<Entry>,
-  placement: Placement,
-  left_out: List<LeftOut> = [],
-}
-
-// A saved entry that came `after` this many of the pupil's entries, which already showed it. It
-// counts for nothing today, but it's saved again, since it may under another list of skills.
-pub data LeftOut { after: Size, entry: Entry }
+pub data Pupil { name: Text, history: History, placement: Placement }
 
 pub type Restored = recorded | left_out | contradicted
 
@@ -34,25 +25,18 @@ pub type Classroom {
 }
   claim lists_consistent(@possibilities.all(), @curriculum.prerequisites)
   claim if @current is some(at) {
-    0 <= at < @pupils.size and @possibilities.entries == @pupils[at].entries
+    0 <= at < @pupils.size and @possibilities.entries == counted(@pupils[at].history.lines)
   } else {
     @possibilities.entries.is_empty()
   }
   // Each pupil is placed by their own entries, as they stand now, and by nothing else.
   claim every pupil in @pupils {
     pupil.placement.describes(
-      allowed(@possibilities.all(), pupil.entries),
+      allowed(@possibilities.all(), counted(pupil.history.lines)),
       @curriculum.prerequisites,
     )
   }
-  // A left-out entry is shown by the entries that it's saved after, so it's left out again when the
-  // class is reopened.
-  claim every pupil in @pupils {
-    every left in pupil.left_out {
-      left.after <= pupil.entries.size
-        and is_shown(allowed(@possibilities.all(), pupil.entries[..left.after]), left.entry)
-    }
-  }
+  claim every pupil in @pupils { pupil.history.shows_its_left_out(@possibilities.all()) }
   // Each name leads to its own pupil, so no two have the same name.
   claim every at, pupil in @pupils { @positions.get(writing.name_key(pupil.name)) == at }
   claim every key, at in @positions {
@@ -93,7 +77,7 @@ pub spec fn calls_up(before: Classroom, after: Classroom, name: Str) -> Bool {
       at == before.pupils.size
         and after.pupils == before.pupils + [after.pupils[at]]
         and after.pupils[at].name == name
-        and after.pupils[at].entries.is_empty()
+        and after.pupils[at].history.lines.is_empty()
     }
 }
 
@@ -124,15 +108,16 @@ pub fn Classroom.call_up(edit self, name: Str) {
   position = @positions.get_or_insert(writing.name_key(name), @pupils.size)
   @current = position
   if position < @pupils.size {
-    for at, entry in @pupils[position].entries {
+    lines = @pupils[position].history.lines
+    for at, line in lines {
       invariant @possibilities.all() == (old @possibilities).all()
-      invariant @possibilities.entries == @pupils[position].entries[..at]
+      invariant @possibilities.entries == counted(lines[..at])
 
-      @possibilities.record(entry)
+      if not line.is_left_out { @possibilities.record(line.entry) }
     }
   } else {
     placement = Placement.of(@possibilities, @curriculum.prerequisites)
-    @pupils.push(Pupil { name, entries: [], placement })
+    @pupils.push(Pupil { name, history: History.new(), placement })
   }
 }
 
@@ -141,7 +126,7 @@ pub fn Classroom.record(edit self, entry: Entry) {
 
   position = @position()
   @possibilities.record(entry)
-  @pupils[position].entries.push(entry)
+  @pupils[position].history.add(entry)
   @pupils[position].placement = Placement.of(@possibilities, @curriculum.prerequisites)
 }
 
@@ -163,18 +148,9 @@ pub fn Classroom.restore(edit self, entry: Entry) -> Restored {
 
   if not @possibilities.shows(entry) { return :contradicted }
 
-  edit pupil = @pupils[@position()]
-  pupil.left_out.push(LeftOut { after: pupil.entries.size, entry })
+  @pupils[@position()].history.add_left_out(entry)
   :left_out
 }
-
-// A left-out entry outlasts the last of `count` entries if it came before that one, or if the
-// `sets` that are left without it still show it.
-spec fn stays(left: LeftOut, count: Int, sets: [SkillSet]) -> Bool {
-  left.after < count or is_shown(sets, left.entry)
-}
-
-spec fn entries_of(left_out: [LeftOut]) -> List<Entry> { left_out.map(left => left.entry) }
 
 // Returns none if the current pupil has no entries.
 pub fn Classroom.take_back(edit self) -> TakenBack? {
@@ -183,29 +159,17 @@ pub fn Classroom.take_back(edit self) -> TakenBack? {
   claim changes_entries(old self, self, given[..max(given.size - 1, 0)])
   claim if result is none { @pupils == old @pupils }
   claim if result is some(taken) and @current is some(at) {
-    before = (old @pupils)[at].left_out
-    sets = @possibilities.remaining()
-    taken.dropped == entries_of(before.filter(left => not stays(left, given.size, sets)))
-      and entries_of(@pupils[at].left_out)
-        == entries_of(before.filter(left => stays(left, given.size, sets)))
+    takes_back(
+      (old @pupils)[at].history,
+      @pupils[at].history,
+      @possibilities.remaining(),
+      taken.dropped,
+    )
   }
 
   position = try @current
   entry = try @possibilities.take_back()
-  count = @possibilities.entries.size
-  var kept = List<LeftOut>(), dropped = List<Entry>()
-  for left in @pupils[position].left_out {
-    if left.after <= count {
-      kept.push(left)
-    } else if @possibilities.shows(left.entry) {
-      kept.push(LeftOut { ..left, after: count })
-    } else {
-      dropped.push(left.entry)
-    }
-  }
-
-  _ = @pupils[position].entries.pop()
-  @pupils[position].left_out = kept
+  dropped = @pupils[position].history.take_back(@possibilities)
   @pupils[position].placement = Placement.of(@possibilities, @curriculum.prerequisites)
   TakenBack { entry, dropped }
 }

@@ -53,7 +53,7 @@ test "a mistyped name can be removed" {
 
   classroom.call_up("Anna")
   classroom.call_up("Ana")
-  expect classroom.pupils.map(pupil => (pupil.name, pupil.entries.size))
+  expect classroom.pupils.map(pupil => (pupil.name, pupil.history.lines.size))
     == [("Ana", 1), ("Anna", 0)]
   expect classroom.current == 0
 }

@@ -9,7 +9,9 @@ import ./quiz { Quiz }
 test "an entry that's left out is kept, until what showed it is taken back" {
   text = "pupil: Ana\nyes: Add\nyes: Count\nlearned: Add\nno: Subtract\nno: Divide\n"
   var classroom = loaded(text)
-  expect text_of(classroom) == text and classroom.pupils[0].entries.size == 2
+  expect text_of(classroom) == text
+  expect classroom.pupils[0].history.lines.map(line => line.is_left_out)
+    == [false, true, true, false, true]
 
   classroom.call_up("Ana")
   expect classroom.take_back()?.entry == Entry { kind: :no, skill: 2 }

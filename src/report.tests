@@ -1,11 +1,12 @@
 import csv
+import ./history { History }
 
 fn four_skills() -> Curriculum {
   Curriculum.parse("Count\nAdd: Count\nSubtract: Count\nMultiply: Add")
 }
 
 fn pupil(name: Str, known: SkillSet, unsettled: SkillSet, ready: SkillSet) -> Pupil {
-  Pupil { name, entries: [], placement: Placement { known, unsettled, ready } }
+  Pupil { name, history: History.new(), placement: Placement { known, unsettled, ready } }
 }
 
 test "the report has each pupil, and then the groups and whoever is in none" {
