@@ -10,16 +10,17 @@ import ./classroom { Classroom, Pupil }
 // it's slower than that, it's the one that stops, and still nothing is lost.
 const head_start = 50ms
 
-// `text` and `pupils` are as they were last read or saved. `locked` keeps other runs out. If any
-// entries were `dropped`, `copy_name` is the file that still has them.
+// `text` and `pupils` are as they were last read or saved. `locked` keeps other runs out.
 pub type ClassFile {
   path: Path,
   locked: io.File,
   text: Text,
   pub readonly pupils: List<Pupil>,
-  pub readonly dropped: List<Saved>,
-  pub readonly copy_name: Text? = none,
+  pub readonly dropped: Dropped? = none,
 }
+
+// The stale entries that were removed as the class was opened, and the file that still has them.
+pub data Dropped { entries: List<Saved>, copy_name: Text }
 
 pub data NotCopied { cause: io.Error }
 
@@ -27,8 +28,14 @@ pub data NotCopied { cause: io.Error }
 pub fn ClassFile.open(named: cli.File, edit classroom: Classroom, drops_stale: Bool) -> ClassFile {
   // The file isn't replaced until it's been copied, and no later save can drop an entry uncopied.
   claim before ClassFile.save { file_details.copy_new(named.path(), _) returned _ }
-  claim if succeeds and not result.dropped.is_empty() {
-    file_details.copy_new(named.path(), _) returned _
+  claim if succeeds {
+    any class_text.load(_, _, _) returned stale {
+      if stale.is_empty() {
+        result.dropped is none
+      } else {
+        result.dropped?.entries == stale and file_details.copy_new(named.path(), _) returned _
+      }
+    }
   }
 
   path = named.path()
@@ -36,26 +43,27 @@ pub fn ClassFile.open(named: cli.File, edit classroom: Classroom, drops_stale: B
   _ = Timer.sleep(head_start)
   lock(locked, path)
   text = locked.read_all().into_text() else fail locked.error(:not_utf8)
-  dropped = class_text.load(edit classroom, text, drops_stale)
-  var file = ClassFile { path, locked, text, pupils: classroom.pupils, dropped }
-  if not file.dropped.is_empty() {
-    number = copy_beside(path) catch cause { fail NotCopied { cause } }
-    file.copy_name = "{named.text()}.before-drop-{number}"
+  stale = class_text.load(edit classroom, text, drops_stale)
+  var file = ClassFile { path, locked, text, pupils: classroom.pupils }
+  if not stale.is_empty() {
+    copy_name = copy_beside(named) catch cause { fail NotCopied { cause } }
+    file.dropped = Dropped { entries: stale, copy_name }
     file.save(classroom)
   }
 
   file
 }
 
-// Copies the file to the first free name, and returns its number. The copy appears whole, outlasts
-// a power cut, and is as private as the file.
-fn copy_beside(path: Path) -> Int {
+// Copies the file to the first free name, and returns that name as the teacher would type it. The
+// copy appears whole, outlasts a power cut, and is as private as the file.
+fn copy_beside(named: cli.File) -> Text {
   var number = 1
   loop {
-    beside: Path = "{path}.before-drop-{number}"
+    extension = "before-drop-{number}"
+    beside: Path = "{named.path()}.{extension}"
     if io.stat_no_follow(beside) is none {
-      file_details.copy_new(path, beside)
-      return number
+      file_details.copy_new(named.path(), beside)
+      return "{named.text()}.{extension}"
     }
 
     number += 1

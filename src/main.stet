@@ -9,6 +9,7 @@ import ./classroom { Classroom }
 import ./command { Command }
 import ./curriculum { Curriculum }
 import ./quiz { Quiz }
+import ./report
 import ./skills { Skill }
 import ./writing
 
@@ -49,12 +50,7 @@ fn print(text: Str) { Console.print(text.trim_suffix("\n")) }
 // Goes on until the teacher quits, the input ends or something fails, and returns the exit code.
 fn converse(edit quiz: Quiz, edit kept_in: ClassFile?) -> u8 {
   var input = io.stdin()
-  var reply = if kept_in is some(file) {
-    quiz.greeting(file.dropped, file.copy_name)
-  } else {
-    quiz.greeting([], none)
-  }
-
+  var reply = report.greeting(quiz.classroom, kept_in?.dropped)
   while not quiz.is_over {
     print(if reply.is_empty() { quiz.prompt() } else { reply + quiz.prompt() })
 

@@ -1,5 +1,4 @@
 // The conversation with the teacher. It takes her commands and returns text, and uses no ports.
-import ./class_text { Saved }
 import ./classroom { Classroom, calls_up, changes_entries, keeps_the_others }
 import ./command { Command }
 import ./consistent
@@ -71,19 +70,6 @@ spec fn Quiz.follows(self, before: Quiz, typed: Command) -> Bool {
 }
 
 pub fn Quiz.new(take classroom: Classroom) -> Quiz { Quiz { classroom } }
-
-pub fn Quiz.greeting(self, dropped: [Saved], copy_name: Text?) -> Text {
-  skill_count = @classroom.curriculum.names.size.with_noun("skill", "skills")
-  set_count = @classroom.possibilities.tally().total.with_commas()
-  "{skill_count}, and {set_count} possible sets of them. Type ? for help.\n"
-    + dropped.map(it => dropped_line(it.pupil, it.kind, it.skill)).join("")
-    + (if copy_name is some(name) { "The class as it was is kept in {name}\n" } else { "" })
-    + report.of_roll(@classroom.pupils)
-}
-
-fn dropped_line(pupil: Str, kind: Kind, skill: Str) -> Text {
-  "Dropped for {pupil}: {kind.name}: {skill}\n"
-}
 
 pub fn Quiz.prompt(self) -> Text {
   claim if @question is some(skill) {
@@ -221,7 +207,7 @@ fn Quiz.undo(edit self) -> Text {
 
   @question = @classroom.possibilities.question()
   "Taken back: {@in_words(taken.entry)}.\n"
-    + taken.dropped.map(it => dropped_line(name, it.kind, @skill_name(it.skill))).join("")
+    + taken.dropped.map(it => report.of_dropped(name, it.kind, @skill_name(it.skill))).join("")
     + @result_if_any()
 }
 

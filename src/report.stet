@@ -1,10 +1,28 @@
 // Puts the results into words.
 import unicode
-import ./classroom { Pupil }
+import ./class_file { Dropped }
+import ./classroom { Classroom, Pupil }
 import ./curriculum { Curriculum }
 import ./groups
 import ./placement { Placement }
+import ./possibilities { Kind }
 import ./skills { Skill, SkillSet, has }
+
+pub fn greeting(classroom: Classroom, dropped: Dropped?) -> Text {
+  skill_count = classroom.curriculum.names.size.with_noun("skill", "skills")
+  set_count = classroom.possibilities.tally().total.with_commas()
+  var text = "{skill_count}, and {set_count} possible sets of them. Type ? for help.\n"
+  if dropped is some(stale) {
+    for saved in stale.entries { text.add(of_dropped(saved.pupil, saved.kind, saved.skill)) }
+    text.add("The class as it was is kept in {stale.copy_name}\n")
+  }
+
+  text + labeled("Class", names_of(classroom.pupils))
+}
+
+pub fn of_dropped(pupil: Str, kind: Kind, skill: Str) -> Text {
+  "Dropped for {pupil}: {kind.name}: {skill}\n"
+}
 
 pub fn of_pupil(curriculum: Curriculum, pupil: Pupil) -> Text {
   placement = pupil.placement
@@ -41,8 +59,6 @@ pub fn of_class(curriculum: Curriculum, pupils: [Pupil], lesson: Skill? = none) 
     + labeled("No group, since every skill is known", names_of(finished))
     + labeled("No group until more is asked", names_of(unfinished))
 }
-
-pub fn of_roll(pupils: [Pupil]) -> Text { labeled("Class", names_of(pupils)) }
 
 // Numbers the skills, and says where a pupil stands on each.
 pub fn of_skills(curriculum: Curriculum, placement: Placement?) -> Text {
