@@ -6,14 +6,10 @@ import ./catalog { Catalog }
 import ./class_file { ClassFile, NotCopied }
 import ./class_text { Refusal }
 import ./classroom { Classroom }
-import ./command { Command }
 import ./curriculum { Curriculum }
-import ./quiz { Quiz }
-import ./report
+import ./sitting { Interruption, Sitting }
 import ./skills { Skill }
 import ./writing
-
-const lost_output: u8 = 101
 
 type Limit = Int where it >= 1
 
@@ -31,81 +27,78 @@ Options is cli.Cli {
   skills as "SKILLS", class as "--class FILE", lesson as "--lesson SKILL"
 }
 
-fn report_error(exit_code: u8, message: Str) -> u8 {
-  io.report(exit_code, "knows: {system.unquoted_line(message)}")
+// Why the sitting can't begin.
+data Stop { exit_code: u8, message: Text }
+
+fn main() -> u8 {
+  options = cli.read<Options>("knows") catch e { return cli.report(e) }
+  var sitting = prepare(options) catch stop { return report_error(stop.exit_code, stop.message) }
+  var exit_code: u8 = 0
+  sitting.converse() catch interruption { exit_code = report_interruption(interruption) }
+
+  // Even after an interruption, the entries so far are worth a report.
+  sitting.show_report()
+  exit_code
 }
 
-fn report_class_error(doing: Str, failure: io.Error) -> u8 {
+// The class file comes last, so that it isn't made or touched if anything else is refused.
+fn prepare(options: Options) -> Sitting {
+  var classroom = empty_classroom(options.skills, options.limit)
+  lesson = find_lesson(classroom.curriculum, options.lesson)
+  file = open_class(options.class, edit classroom, options.drop_stale)
+  Sitting.new(classroom, lesson, file)
+}
+
+fn empty_classroom(list: cli.File, limit: Limit) -> Classroom {
+  text = io.read_text(list.path()) catch e { fail Stop { exit_code: 2, message: "{e}" } }
+  curriculum = Curriculum.parse(text) catch mistake { fail refused(list, mistake.message()) }
+  catalog = Catalog.of(curriculum.prerequisites, limit) catch _ {
+    problem = "there are more possible skill sets than the limit of {limit.with_commas()}"
+    fail refused(list, "{problem}. Add prerequisites, or raise --limit.")
+  }
+
+  Classroom.new(curriculum, catalog)
+}
+
+fn find_lesson(curriculum: Curriculum, option: cli.AnyText?) -> Skill? {
+  name = writing.without_direction_marks(try option?.text())
+  curriculum.find(name)
+    else fail Stop { exit_code: 2, message: "--lesson: \"{name}\" isn't in the list of skills" }
+}
+
+fn open_class(option: cli.File?, edit classroom: Classroom, drops_stale: Bool) -> ClassFile? {
+  named = try option
+  ClassFile.open(named, edit classroom, drops_stale) catch e {
+    fail match e {
+      Refusal(refusal) => refused(named, refusal.message())
+      NotCopied(failure) => Stop { exit_code: 2, message: class_trouble("copy", failure.cause) }
+      io.Error(failure) => Stop { exit_code: 2, message: class_trouble("open", failure) }
+    }
+  }
+}
+
+fn refused(file: cli.File, problem: Str) -> Stop {
+  Stop { exit_code: 1, message: "{file.text()}: {problem}" }
+}
+
+fn class_trouble(doing: Str, failure: io.Error) -> Text {
   reason = match failure.reason {
     :busy => "another run is using it"
     :changed => "it was changed or removed during this run"
     else => "{failure}"
   }
 
-  report_error(2, "can't {doing} the class file: {reason}")
+  "can't {doing} the class file: {reason}"
 }
 
-fn print(text: Str) { Console.print(text.trim_suffix("\n")) }
-
-// Goes on until the teacher quits, the input ends or something fails, and returns the exit code.
-fn converse(edit quiz: Quiz, edit kept_in: ClassFile?) -> u8 {
-  var input = io.stdin()
-  var reply = report.greeting(quiz.classroom, kept_in?.dropped)
-  while not quiz.is_over {
-    print(if reply.is_empty() { quiz.prompt() } else { reply + quiz.prompt() })
-
-    // The file mustn't get more than one change ahead of what has been shown.
-    if kept_in is not none and Stdout.flush() is not :done { return lost_output }
-
-    line = (input.read_line() catch e { return report_error(2, "{e}") }) else return 0
-    reply = quiz.handle(Command.parse(line))
-    if edit kept_in is some(file) {
-      file.keep(quiz.classroom) catch e { return report_class_error("save", e) }
-    }
+fn report_interruption(interruption: Interruption) -> u8 {
+  match interruption {
+    :not_read(failure) => report_error(2, "{failure}")
+    :not_saved(failure) => report_error(2, class_trouble("save", failure))
+    :output_lost => 101
   }
-
-  0
 }
 
-fn main() -> u8 {
-  options = cli.read<Options>("knows") catch e { return cli.report(e) }
-  file = options.skills
-  text = io.read_text(file.path()) catch e { return report_error(2, "{e}") }
-  curriculum = Curriculum.parse(text) catch mistake {
-    return report_error(1, "{file.text()}: {mistake.message()}")
-  }
-
-  catalog = Catalog.of(curriculum.prerequisites, options.limit) catch _ {
-    problem = "there are more possible skill sets than the limit of {options.limit.with_commas()}"
-    return report_error(1, "{file.text()}: {problem}. Add prerequisites, or raise --limit.")
-  }
-
-  var lesson: Skill? = none
-  if options.lesson?.text() is some(typed) {
-    name = writing.without_direction_marks(typed)
-    lesson = curriculum.find(name)
-    if lesson is none {
-      return report_error(2, "--lesson: \"{name}\" isn't in the list of skills")
-    }
-  }
-
-  var classroom = Classroom.new(curriculum, catalog), kept_in: ClassFile? = none
-  if options.class is some(class) {
-    kept_in = ClassFile.open(class, edit classroom, options.drop_stale) catch e {
-      return match e {
-        Refusal(refusal) => report_error(1, "{class.text()}: {refusal.message()}")
-        NotCopied(failure) => report_class_error("copy", failure.cause)
-        io.Error(failure) => report_class_error("open", failure)
-      }
-    }
-  }
-
-  var quiz = Quiz.new(classroom)
-  exit_code = converse(edit quiz, edit kept_in)
-
-  // After a failure the entries so far are still worth a report, but not one that wasn't saved.
-  print(
-    if kept_in is some(kept) { quiz.report_on(kept.pupils, lesson) } else { quiz.report(lesson) }
-  )
-  exit_code
+fn report_error(exit_code: u8, message: Str) -> u8 {
+  io.report(exit_code, "knows: {system.unquoted_line(message)}")
 }

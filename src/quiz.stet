@@ -114,13 +114,6 @@ pub fn Quiz.handle(edit self, typed: Command) -> Text {
   }
 }
 
-// The quiz doesn't keep today's lesson, so that can change nothing but the report.
-pub fn Quiz.report(self, lesson: Skill? = none) -> Text { @report_on(@classroom.pupils, lesson) }
-
-pub fn Quiz.report_on(self, pupils: [classroom.Pupil], lesson: Skill?) -> Text {
-  "\n" + report.of_class(@classroom.curriculum, pupils, lesson)
-}
-
 fn Quiz.record(edit self, entry: Entry) {
   proved require @classroom.current is not none
   claim @has_recorded(old self, entry)

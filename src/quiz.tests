@@ -7,6 +7,8 @@ fn Quiz.enter(edit self, lines: Str) -> Text {
   reply
 }
 
+fn Quiz.report(self) -> Text { report.of_class(@classroom.curriculum, @classroom.pupils) }
+
 const asks_for_a_name = "\nName of the next pupil? (q to finish)\n"
 
 test "the last verdict can be taken back, after the result is shown" {
@@ -105,7 +107,7 @@ test "a learned skill that's known, or isn't there, changes nothing, even in a p
 test "a line that doesn't fit changes nothing" {
   var quiz = Quiz.new(loaded())
   expect quiz.enter("y") == "No question is waiting. Type a name, or u to undo a verdict.\n"
-  expect quiz.report() == "\nNobody was tested.\n"
+  expect quiz.report() == "Nobody was tested.\n"
 
   _ = quiz.enter("Ana")
   before = (quiz.prompt(), quiz.report())
