@@ -6,7 +6,7 @@ part proofs/counting, proofs/listing
 
 import masks
 import ./census { Census, counts_every_set }
-import ./consistent { TooMany, lists_consistent, set_count }
+import ./consistent { lists_consistent, set_count }
 import ./implications { Implications }
 import ./layout { Layout }
 import ./skills { Skill, SkillSet, fits, has, max_skills }
@@ -17,6 +17,8 @@ import ./words { Counter, Pattern, Summary, row_size, word_bits }
 const head_bits = max_skills - word_bits
 const page_size = 64
 const prefetch_distance = 3  // in runs
+
+pub data TooMany {}
 
 // A set passes if it has just the `known` ones of the skills that were `asked` about.
 pub data Filter { asked: SkillSet = 0, known: SkillSet = 0 }

@@ -1,13 +1,13 @@
 import sim
-import ./consistent
 import ./curriculum { Curriculum }
 import ./samples
+import ./slow_listing
 
 const arithmetic: [u8] = embed "../arithmetic.txt"
 
 test "it holds the plain list's sets, and refuses just when there are too many" (_: u8) {
   prerequisites = samples.any_prerequisites(500)
-  sets = consistent.all_sets(prerequisites, 500)
+  sets = slow_listing.all_sets(prerequisites, 500)
   catalog = Catalog.of(prerequisites, sets.size)
   claim catalog.sets().sorted() == sets
   expect Catalog.of(prerequisites, sets.size - 1) fails TooMany {}
@@ -15,7 +15,7 @@ test "it holds the plain list's sets, and refuses just when there are too many" 
 
 // Each filter has one more verdict than the last, and agrees with one of the sets.
 fn expect_plain_tallies(prerequisites: [SkillSet], child: Size, asked: [skills.Skill]) {
-  sets = consistent.all_sets(prerequisites, 1 << 20)
+  sets = slow_listing.all_sets(prerequisites, 1 << 20)
   catalog = Catalog.of(prerequisites, 1 << 20)
   var filter = Filter {}
   for skill in asked {

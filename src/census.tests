@@ -1,9 +1,9 @@
-import ./consistent
 import ./samples
+import ./slow_listing
 
 test "it counts the different ways that the plain list has of settling a part" (part: SkillSet) {
   prerequisites = samples.any_prerequisites(500)
-  sets = consistent.all_sets(prerequisites, 500)
+  sets = slow_listing.all_sets(prerequisites, 500)
   implications = Implications.of(prerequisites)
   var census = Census.new(implications)
   expect census.count(implications.all) == sets.size

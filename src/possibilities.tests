@@ -1,5 +1,5 @@
-import ./consistent
 import ./samples
+import ./slow_listing
 
 pub fn unasked(prerequisites: [SkillSet]) -> Possibilities {
   Possibilities.new(Catalog.of(prerequisites, 200), prerequisites)
@@ -22,7 +22,7 @@ type Pair { prerequisites: List<SkillSet>, real: Possibilities, copies: List<Lis
 
 fn any_pair() -> Pair {
   prerequisites = samples.any_prerequisites(200)
-  copies: List<List<SkillSet>> = [consistent.all_sets(prerequisites, 200)]
+  copies: List<List<SkillSet>> = [slow_listing.all_sets(prerequisites, 200)]
   Pair { prerequisites, real: unasked(prerequisites), copies }
 }
 
@@ -103,7 +103,7 @@ test "verdicts are taken back latest first" {
   expect possibilities.take_back() == second
   expect possibilities.take_back() == first
   expect possibilities.take_back() is none
-  expect possibilities.tally() == Tally.of(consistent.all_sets(prerequisites, 80))
+  expect possibilities.tally() == Tally.of(slow_listing.all_sets(prerequisites, 80))
 }
 
 test "a remembered tally serves another child, whatever the verdict or the order" {

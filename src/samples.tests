@@ -1,9 +1,9 @@
 // Generates lists of skills for the tests of other modules.
 import sim
 import ./census { Census }
-import ./consistent
 import ./implications { Implications }
 import ./skills { SkillSet, max_skills, only }
+import ./slow_listing
 
 // Returns up to forty skills, with random prerequisites that leave at most `most_sets` sets.
 pub fn any_prerequisites(most_sets: Int) -> List<SkillSet> {
@@ -50,6 +50,6 @@ pub fn count_sets(prerequisites: [SkillSet]) -> Int {
 }
 
 fn has_more_sets(prerequisites: [SkillSet], limit: Int) -> Bool {
-  _ = consistent.all_sets(prerequisites, limit) catch _ { return true }
+  _ = slow_listing.all_sets(prerequisites, limit) catch _ { return true }
   false
 }

@@ -1,5 +1,5 @@
-import ./consistent
 import ./samples
+import ./slow_listing
 
 test "settling some skills and then the rest gives each consistent set once" (split: u8) {
   prerequisites = samples.any_prerequisites(300)
@@ -10,7 +10,7 @@ test "settling some skills and then the rest gives each consistent set once" (sp
     for way in Ways.new(implications, low, given) { sets.push(way.known) }
   }
 
-  expect sets == consistent.all_sets(prerequisites, 300)
+  expect sets == slow_listing.all_sets(prerequisites, 300)
 }
 
 test "forty skills can be put off at once" {

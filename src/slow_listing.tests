@@ -16,7 +16,7 @@ test "it finds the same sets as trying them all, and refuses just when there are
   expected = plain_sets(prerequisites)
   expect all_sets(prerequisites, expected.size) == expected
   if expected.size > 1 {
-    expect all_sets(prerequisites, expected.size - 1) fails TooMany {}
+    expect all_sets(prerequisites, expected.size - 1) fails OverLimit {}
   }
 }
 
@@ -26,5 +26,5 @@ test "forty skills in a chain have forty-one sets" {
 }
 
 test "forty unrelated skills are refused without listing them all" {
-  expect all_sets(List.filled(40, u64(0)), 1000) fails TooMany {}
+  expect all_sets(List.filled(40, u64(0)), 1000) fails OverLimit {}
 }
