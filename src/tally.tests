@@ -7,11 +7,11 @@ fn plain_tally(sets: [SkillSet]) -> Tally {
   Tally { total: sets.size, having }
 }
 
-test "it counts as the plain version does" (sets: List<SkillSet>) {
+test "it counts as going through each set's skills does" (sets: List<SkillSet>) {
   expect Tally.of(sets) == plain_tally(sets)
 }
 
-test "a full counter doesn't spill into the next one" {
+test "so it does on a long list" {
   size = each(0, 1, 254, 255, 256, 510, 511, 1000)
   sets = List.filled(size, each(u64.max_value(), 0x55_aa00_ff0f))
   expect Tally.of(sets) == plain_tally(sets)
