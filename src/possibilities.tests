@@ -57,39 +57,16 @@ fn Pair.take_step(edit self, step: Step) {
     if @copies.size > 1 { _ = @copies.pop() }
   }
 
-  // Unlike a test's claims, these have no budget, so they're checked on every step.
+  // Possibilities claims that this filter passes just `remaining()`, so that spec is checked too.
   filter = @real.filters[@real.entries.size]
   expect @copies[0].filter(set => filter.allows(set)) == @latest()
   expect @real.tally() == Tally.of(@latest())
 }
 
 test "it agrees with a stack of filtered copies" (steps: List<Step>) {
+  // A learned skill soon leaves little to ask about, so the steps are also tried without those.
   var pair = any_pair()
-  for step in steps {
-    pair.take_step(step)
-    claim pair.real.remaining().sorted() == pair.latest()
-  }
-}
-
-type VerdictStep = record(Skill, Bool) | answer(Bool) | take_back
-
-// The claim above is often skipped: a learned skill's spec uses up the budget, and a claim in a
-// loop is only sampled after its first calls. So this learns nothing, and has one for all steps.
-test "it does so after every verdict and every taking back" (steps: List<VerdictStep>) {
-  var pair = any_pair(), seen = Set<(List<Entry>, List<SkillSet>)>()
-  for step in steps {
-    pair.take_step(match step {
-      :record(skill, is_known) => Step.record(skill, is_known)
-      :answer(is_known) => Step.answer(is_known)
-      :take_back => Step.take_back
-    })
-
-    seen.add((pair.real.entries, pair.latest()))
-  }
-
-  all = pair.copies[0]
-  claim pair.real.all().sorted() == all
-  claim every (entries, sets) in seen { allowed(all, entries) == sets }
+  for step in each(steps, steps.filter(it => it is not :learn(_))) { pair.take_step(step) }
 }
 
 test "verdicts are taken back latest first" {
