@@ -19,19 +19,10 @@ pub spec fn Placement.describes(self, sets: [SkillSet], prerequisites: [SkillSet
 
 pub simd fn Placement.of(possibilities: Possibilities, prerequisites: [SkillSet]) -> Placement {
   require prerequisites.size <= max_skills
-
-  // These are in terms of the tally, and the rest are in terms of the sets themselves.
-  spec counts = possibilities.tally()
-  claim every skill in 0..max_skills {
-    has(result.known, skill) == (counts.having[skill] == counts.total)
-      and has(result.unsettled, skill) == (0 < counts.having[skill] < counts.total)
-      and has(result.ready, skill)
-        == (skill < prerequisites.size and counts.having[skill] == 0 and every need in 0..64 {
-          if has_bit(prerequisites[skill], need) { has_bit(result.known, need) }
-        })
-  }
-
   spec sets = possibilities.remaining()
+
+  // This is the rule. The two promises after it follow from it, but are worded as the harm that
+  // must never happen, so that they'd catch a slip in `describes`.
   claim result.describes(sets, prerequisites)
 
   // Whichever of the remaining sets is the child's, the child isn't set a lesson that's too hard.

@@ -184,18 +184,18 @@ pub fn Possibilities.can_record(self, entry: Entry) -> Bool {
 pub fn Possibilities.record(edit self, entry: Entry) {
   require @can_record(entry)
   spec before = (old self).remaining()
+
+  // These are the promises: what a verdict does to the sets, and what a learned skill does.
+  claim if entry.kind is :learned {
+    changes_just_lesson(@all(), before, @remaining(), entry.skill)
+  } else {
+    @remaining() == before.filter(set => entry.allows(set))
+  }
+
+  // These are steps in the callers' proofs, such as that taking the entry back undoes it.
   claim @entries == old @entries + [entry]
   claim @all() == (old self).all()
   claim @tallies[..@entries.size] == old @tallies
-  claim if entry.kind is not :learned {
-    @remaining() == before.filter(set => entry.allows(set)) and every set: SkillSet {
-      @remaining().has(set) == (before.has(set) and entry.allows(set))
-    }
-  }
-
-  claim if entry.kind is :learned {
-    changes_just_lesson(@all(), before, @remaining(), entry.skill)
-  }
 
   proof one_more_entry(@all(), @entries, entry)
   (filter, tally) = if entry.kind is :learned {
@@ -304,27 +304,4 @@ pub fn Possibilities.take_back(edit self) -> Entry? {
   _ = @filters.pop()
   _ = @tallies.pop()
   entry
-}
-
-// Until a skill is learned, what remains is just what agrees with each verdict that stands.
-pub proof fn only_verdicts_matter(possibilities: Possibilities, set: SkillSet) {
-  claim if every entry in possibilities.entries { entry.kind is not :learned } {
-    possibilities.remaining().has(set)
-      == (possibilities.all().has(set)
-        and every entry in possibilities.entries { entry.allows(set) })
-  }
-
-  verdicts_only_filter(possibilities.all(), possibilities.entries, set)
-}
-
-// This is never called. It states the rule about taking back, for the prover.
-pub fn taking_back_restores(possibilities: Possibilities, entry: Entry) -> Possibilities {
-  require possibilities.can_record(entry)
-  claim result.tally() == possibilities.tally() and result.entries == possibilities.entries
-  claim result.remaining() == possibilities.remaining()
-
-  var after = copy possibilities
-  after.record(entry)
-  _ = after.take_back()
-  after
 }

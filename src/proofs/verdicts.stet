@@ -5,16 +5,6 @@ proof fn one_more_entry(sets: [SkillSet], entries: [Entry], entry: Entry) {
   claim allowed(sets, entries + [entry]) == after_entry(sets, allowed(sets, entries), entry)
 }
 
-proof fn verdicts_only_filter(sets: [SkillSet], entries: [Entry], set: SkillSet) {
-  decreases entries.size
-  claim if every entry in entries { entry.kind is not :learned } {
-    allowed(sets, entries).has(set)
-      == (sets.has(set) and every entry in entries { entry.allows(set) })
-  }
-
-  if entries.size > 0 { verdicts_only_filter(sets, entries[..entries.size - 1], set) }
-}
-
 // An open skill can't be one that the filter already asks about.
 proof fn narrowing_passes(sets: [SkillSet], filter: Filter, verdict: Entry) {
   require filter.is_valid(), is_open(filter.passing(sets), verdict.skill)
