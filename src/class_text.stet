@@ -53,7 +53,7 @@ pub fn load(edit classroom: Classroom, text: Str, drops_stale: Bool) -> List<Sav
   claim if succeeds and not drops_stale { result.is_empty() }
 
   var dropped = List<Saved>()
-  for index, content in writing.lines(writing.without_direction_marks(text)) {
+  for index, content in writing.lines(text) {
     load_line(edit classroom, content) catch problem {
       if drops_stale and problem.stale_entry() is some(saved) {
         dropped.push(saved)
@@ -68,11 +68,11 @@ pub fn load(edit classroom: Classroom, text: Str, drops_stale: Bool) -> List<Sav
 }
 
 fn load_line(edit classroom: Classroom, content: Str) {
-  if writing.tidy(content).is_empty() { return }
+  if writing.is_blank(content) { return }
 
   (before, some(after)) = content.cut(':') else fail Problem.bad_line
-  (word, name) = (writing.visible(before).lower_ascii(), writing.tidy(after))
-  if name.is_empty() or name.chars.any(c => c.is_unsafe_to_print()) { fail Problem.bad_line }
+  word = writing.visible(before).lower_ascii()
+  name = writing.read_name(after) catch _ { fail Problem.bad_line }
   if word == "pupil" { return add_pupil(edit classroom, name) }
 
   kind = Kind.from_name(word) else fail Problem.bad_line

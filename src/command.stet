@@ -1,5 +1,4 @@
 // Reads one line that the teacher typed.
-import unicode
 import ./writing
 
 // A word that's a command is never a name, so one "y" too many doesn't add a pupil.
@@ -34,11 +33,9 @@ pub fn Command.parse(line: [u8]) -> Command {
   // Nearly every line is one of these.
   if line is ['y'] | ['n'] { return :verdict(line[0] == 'y') }
 
-  text = writing.without_direction_marks(line.utf8() else return :unreadable)
-  if writing.lines(unicode.trim(text)).size > 1 { return :unreadable }
-
-  typed = writing.tidy(text)
-  if typed.chars.any(c => c.is_unsafe_to_print()) { return :unreadable }
+  typed = writing.one_line(line.utf8() else return :unreadable) catch problem {
+    return if problem is :blank { :blank } else { :unreadable }
+  }
 
   lower = writing.visible(typed).lower_ascii()
   (word, rest) = lower.cut(' ')
@@ -50,7 +47,6 @@ pub fn Command.parse(line: [u8]) -> Command {
   if lower.strip_prefix("+")?.trim_start().to_u64() is some(number) { return :learned(number) }
 
   match lower {
-    "" => :blank
     "l" | "list" => :list
     "u" | "undo" => :undo
     "p" | "pause" => :pause

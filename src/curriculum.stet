@@ -39,7 +39,7 @@ pub fn Mistake.message(self) -> Text {
 type Listing { line: Int, name: Text, key: Text, needs: List<Text> }
 
 pub fn Curriculum.parse(text: Str) -> Curriculum {
-  listings = read_listings(writing.without_direction_marks(text))
+  listings = read_listings(text)
   needs =
     listings.map(listing => listing.needs.map(name => position_of(listings, name, listing.line)))
   order = teaching_order(listings, needs)
@@ -97,12 +97,17 @@ fn read_listings(text: Str) -> List<Listing> {
     if listings.size == max_skills { fail Mistake.too_many_skills(line) }
 
     (before, after) = content.cut(':')
-    name = read_name(before, line)
+    name = name_on(line, before)
     if name.has(',') { fail Mistake.comma_in_name(line) }
     if find_listing(listings, name) is not none { fail Mistake.listed_twice(line, name) }
 
-    listed = writing.tidy(after else "")
-    needs = if listed.is_empty() { [] } else { listed.split(',').map(it => read_name(it, line)) }
+    listed = after else ""
+    needs = if writing.is_blank(listed) {
+      []
+    } else {
+      listed.split(',').map(it => name_on(line, it))
+    }
+
     listings.push(Listing { line, name, key: writing.name_key(name), needs })
   }
 
@@ -124,15 +129,16 @@ fn has_mistyped_colon(content: Str) -> Bool {
 }
 
 fn has_tab_between_text(content: Str) -> Bool {
-  content.has('\t')
-    and content.split('\t').filter(cell => not writing.tidy(cell).is_empty()).size > 1
+  content.has('\t') and content.split('\t').filter(cell => not writing.is_blank(cell)).size > 1
 }
 
-fn read_name(written: Str, line: Int) -> Text {
-  name = writing.tidy(written)
-  if name.is_empty() { fail Mistake.missing_name(line) }
-  if name.chars.any(c => c.is_unsafe_to_print()) { fail Mistake.control_character(line) }
-  name
+fn name_on(line: Int, written: Str) -> Text {
+  writing.read_name(written) catch problem {
+    fail match problem {
+      :blank => Mistake.missing_name(line)
+      :control_character => Mistake.control_character(line)
+    }
+  }
 }
 
 fn find_listing(listings: [Listing], name: Str) -> Int? {

@@ -61,7 +61,7 @@ fn empty_classroom(list: cli.File, limit: Limit) -> Classroom {
 }
 
 fn find_lesson(curriculum: Curriculum, option: cli.AnyText?) -> Skill? {
-  name = writing.without_direction_marks(try option?.text())
+  name = writing.as_written(try option?.text())
   curriculum.find(name)
     else fail Stop { exit_code: 2, message: "--lesson: \"{name}\" isn't in the list of skills" }
 }

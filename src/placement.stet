@@ -1,5 +1,5 @@
-// What the verdicts so far say about one child. It has only what's true of every set that remains,
-// so it's safe to act on even if the quiz was cut short.
+// What the entries so far, both verdicts and learned skills, say about one child. It has only
+// what's true of every set that remains, so it's safe to act on even if the quiz was cut short.
 import ./possibilities { Possibilities, counts_decide, is_open }
 import ./skills { SkillSet, has, includes, max_skills }
 
