@@ -1,4 +1,5 @@
 // Counts how many of the possible sets have each skill, and picks the next question from that.
+import masks
 import ./skills { Skill, SkillSet, has, max_skills }
 
 // Of `total` sets, `having[skill]` have that skill.
@@ -13,12 +14,26 @@ pub spec fn count_having(sets: [SkillSet], skill: Skill) -> Int {
   sets.count(set => has(set, skill))
 }
 
-// The program only uses this on a set for each child. Catalog.tally counts the possibilities.
-pub simd fn Tally.of(sets: [SkillSet]) -> Tally {
+// The program only uses this on the few skills that each child is ready for, so it visits just the
+// skills that a set has. The possibilities are counted by Catalog.tally.
+pub fn Tally.of(sets: [SkillSet]) -> Tally {
   claim result.describes(sets)
 
   var having: [Size; max_skills] = [0; max_skills]
-  for skill in 0..max_skills { having[skill] = sets.count(set => has(set, skill)) }
+  for at, set in sets {
+    invariant every skill in 0..max_skills { having[skill] == count_having(sets[..at], skill) }
+
+    var left = set % (1 << max_skills)
+    while left != 0 {
+      invariant skills.fits(left) and every skill in 0..max_skills {
+        having[skill] + Int(has(left, skill)) == count_having(sets[..=at], skill)
+      }
+
+      having[masks.first_set_bit(left)] += 1
+      left = masks.clear_first_set_bit(left)
+    }
+  }
+
   Tally { total: sets.size, having }
 }
 

@@ -7,7 +7,7 @@ fn plain_tally(sets: [SkillSet]) -> Tally {
   Tally { total: sets.size, having }
 }
 
-test "it counts as going through each set's skills does" (sets: List<SkillSet>) {
+test "it counts as the plain version does" (sets: List<SkillSet>) {
   expect Tally.of(sets) == plain_tally(sets)
 }
 
