@@ -44,28 +44,45 @@ None.
 ### The list of skills
 - Skills keep the file's order, except that one moves down until it follows its prerequisites. The
   numbers that `l` shows are in that order, and so is the choice between questions or groups that tie.
-- A line with another mark in place of its colon is reported before any other mistake in the list,
-  even one on an earlier line. A semicolon or `：` counts anywhere in the line, so `Count;` is refused.
+- A line is refused if it isn't a comment, has no `:`, and has a semicolon or `：` anywhere, or a tab
+  with visible text on both sides. So `Count;` is refused, but `Count; by ones:` is a skill. The first
+  such line is reported before any other mistake in the list, even one on an earlier line.
 
 ### The quiz and the report
-- A verdict on a skill that's already settled is refused, whether or not it agrees.
+- A verdict on a skill that's already settled is refused, whether or not it agrees. `+` overrides a `no`.
+- `+` and `u` work after a child's result or a pause too. `+7` is the same as `+ 7`.
 - `u` for a child with no entries takes back the name. It never reaches another child's entries.
 - A child whose quiz wasn't finished is still grouped, if some skill is certain to suit them. The
   report names the skills that aren't settled, and each child who is in no group.
-- The largest group is formed first even if that makes more groups.
+- The largest group is formed first even if that makes more groups. If there are children but none is ready
+  for today's lesson, the first line of the groups says so.
 - If standard input fails, the report on the verdicts so far is still printed.
 
 ### The class file
-- The word before the colon matches whatever its case or spacing. There are no comments. A child's name
-  that couldn't be typed, such as `y`, and an entry with no skill or with a control character, are bad
-  lines and not stale ones.
-- A class file that isn't UTF-8 is one that can't be read, and a read-only one is refused at the start.
+- It's made if it's missing. One that isn't UTF-8 can't be read, and a read-only one is refused at the
+  start.
+- The word before the colon matches whatever its case or spacing. Blank lines are ignored, and there are
+  no comments.
+- Any other kind of line is a bad line. So is an entry before the first child, a repeated child, a name
+  that couldn't be typed, such as `y`, and an entry whose skill is missing or has a colon, a comma or a
+  control character. The first bad line is refused by its number, even with `--drop-stale`, and the file
+  is left as it is.
+- The refusal of a `yes` that's contradicted advises changing it to `learned`.
 - The class file isn't made or touched if the list of skills or the lesson is refused. A list that's
   refused, even for its size, is reported before the lesson, and the lesson before the class file.
 - If the class file is edited or removed during a run, the next change is one that can't be saved, so
-  the edit is never overwritten.
-- The copy that `--drop-stale` makes has the class file's permissions. It's beside the name as typed,
-  even if that's a link, and a folder or a dangling link counts as taking a name. It stays if the save
-  then fails, so the next try makes another.
+  the edit is never overwritten. The report after a failed save leaves out the change that failed.
+- The copy that `--drop-stale` makes is exact, has the class file's permissions, and takes the first free
+  number. It's beside the name as typed, even if that's a link, and a folder or a dangling link counts as
+  taking a name. If it can't be made, the class file is left as it is. It stays if the save then fails,
+  so the next try makes another. `u` makes no copy.
 - A save writes the whole file afresh, with each skill spelled as in today's list and a blank line
-  between children. A `Dropped for` line from `--drop-stale` spells the skill as the file did.
+  between children. Each entry that's dropped gets a `Dropped for` line, which spells the skill as the
+  file did for `--drop-stale`, and as today's list does for `u`.
+
+### Exit codes
+- 1 is for a list that has a mistake or is over the limit, or a class file with a refused line.
+- 2 is for a wrong option, such as a lesson that isn't listed, for input that can't be read, and for a
+  class file that can't be saved or copied, or that another run is using.
+- 101 means that the output couldn't be written, and 102 that `--limit` let in more sets than there's
+  memory for.
