@@ -127,10 +127,10 @@ they are.
 
 ## Your files
 
-The list of skills is UTF-8 text, in any order and any language. A name can't have a colon or a
-comma, and a line that begins with # is a comment. A line with a semicolon, a `：` or a tab in place
-of its colon is refused. No other mark is guessed at, so `Multiply - Add` is one skill, with no
-warning.
+The list of skills is UTF-8 text, in any order and any language. A skill's name can't have a colon
+or a comma, and a line that begins with # is a comment. A line with a semicolon, a `：` or a tab in
+place of its colon is refused. No other mark is guessed at, so `Multiply - Add` is one skill, with
+no warning.
 
 The class file is text too, and you can edit it between sittings. Each child is followed by their
 *entries*, which are your verdicts and each `+`, oldest first.
