@@ -127,6 +127,9 @@ pub fn Classroom.record(edit self, entry: Entry) {
   position = @position()
   @possibilities.record(entry)
   @pupils[position].history.add(entry)
+
+  // The proof that the pupil is still rightly placed is slow without this.
+  prove counted(@pupils[position].history.lines) == @possibilities.entries
   @pupils[position].placement = Placement.of(@possibilities, @curriculum.prerequisites)
 }
 
